@@ -1,0 +1,22 @@
+# Notes
+
+## Open questions
+- **Should operators reach the simulator from other machines?** SPEC.md has no sign-in, and a reply
+  is much larger than its request, so an open port could be used to flood a forged sender. The
+  server listens on 127.0.0.1 only.
+- **What does a preview name when a channel is cut but not moved,** as by `mute` or `fail`? SPEC.md
+  wants both the interrupted channels and exactly those whose paths change. So a preview has two
+  kinds of line: `reroute` for exactly the changed paths, and `interrupt` for exactly the channels
+  that lose service. A recovery interrupts only channels that it reroutes.
+- **May a recovery give up one customer's channel for another's?** Here it never does.
+- **SPEC.md gives no numbers.** The ring's layout, the losses, the budget and the times are ours.
+
+## Rules that must always hold
+1. A switch never turns while power is passing through it.
+2. An amplifier can't transmit unless its output reaches an antenna or a dummy load.
+3. The preview names exactly the channels whose paths the plan will change, and every customer who
+   will be interrupted.
+4. Nothing changes until I execute a plan. Then it does just what its preview said, and only once,
+   however often my datagram arrives.
+5. A recovery never costs me a channel that was working.
+6. A recovery brings back as many channels as it can, and disturbs as few working ones as it can.
