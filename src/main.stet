@@ -1,0 +1,65 @@
+// amplifier-ring --port PORT [--ring NAME,NAME,spare,…]
+//
+// Simulates a satellite's ring of amplifiers, and answers its ground operators over UDP.
+//
+// It listens only on this machine. On an open network a sender's address can be forged, and replies
+// that are much larger than their requests could be used to flood someone else.
+
+import cli
+import net
+import serving
+import tasks
+import ./layout { Layout, default_layout, layout_help }
+import ./protocol
+
+const host: Host = "127.0.0.1"
+const max_request_size = 256
+
+data Options is cli.Cli {
+  port: net.Port,               // where to listen, on this machine
+  ring: Text = default_layout,  // each station's customer, or "spare"
+}
+
+data Datagram { sender: net.Peer, bytes: List<u8> }
+
+data SocketFailed {}
+
+fn next_datagram(socket: net.Socket) -> tasks.Next<Datagram> {
+  var bytes = List<u8>()
+
+  // A longer datagram is dropped.
+  match Udp.receive(socket, edit bytes, max_request_size) {
+    :ok(_, sender) => :ok(Datagram { sender, bytes })
+    :refused | :timed_out => :not_yet
+    :closed | :canceled | :malformed => :done
+  }
+}
+
+fn handle_datagram(socket: net.Socket, layout: Layout, datagram: Datagram) {
+  reply = protocol.answer(layout, datagram.bytes) else return
+
+  // Any request may be repeated, so an operator who gets no reply asks again.
+  _ = Udp.reply(socket, datagram.sender, reply)
+}
+
+// Returns true if it was canceled, and false if the socket failed.
+fn serve(socket: net.Socket, layout: Layout) -> Bool {
+  tasks.workers<Datagram>(
+    limits: tasks.request_limits,
+    () => next_datagram(socket),
+    datagram => handle_datagram(socket, layout, datagram),
+  )
+  tasks.is_canceled()
+}
+
+// The exit code is 2 for a bad option, and 1 for any other failure.
+fn main() {
+  options = cli.read<Options>("amplifier-ring")
+  layout = Layout.parse(options.ring) else fail cli.invalid("amplifier-ring", layout_help)
+  _serving = serving.begin()
+  socket = net.listen_udp(host, options.port)
+  Console.line("listening on {host}:{options.port.number()}")
+  was_told_to_stop =
+    tasks.cancel_when(() => serve(socket, layout), () => { _ = Signal.wait_for_term() })
+  if not was_told_to_stop { fail SocketFailed {} }
+}
