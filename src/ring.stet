@@ -1,0 +1,117 @@
+// A ring of four-port switches, and how a signal finds its way through it.
+//
+// The ring has one switch at each station. Its `above` port is cabled to the `below` port of the
+// next station, and the last station's to the first's. A signal enters or leaves the ring by a
+// switch's `amplifier` port, or by its `outer` one, which faces a channel's receiver or antenna.
+
+pub type Port = outer | amplifier | above | below
+
+// `up` and `down` say where the outer port is connected. The amplifier gets the other side.
+pub type Position = straight | up | down
+
+pub table exit_port(position: Position, entry: Port) -> Port {
+  :straight | :outer     => :amplifier
+  :straight | :amplifier => :outer
+  :straight | :above     => :below
+  :straight | :below     => :above
+  :up       | :outer     => :above
+  :up       | :above     => :outer
+  :up       | :amplifier => :below
+  :up       | :below     => :amplifier
+  :down     | :outer     => :below
+  :down     | :below     => :outer
+  :down     | :amplifier => :above
+  :down     | :above     => :amplifier
+}
+
+// A switch joins its ports in two pairs, and any turn redirects both.
+claim every position: Position, port: Port {
+  exit_port(position, port) != port and exit_port(position, exit_port(position, port)) == port
+}
+
+claim every a: Position, b: Position, port: Port {
+  if a != b { exit_port(a, port) != exit_port(b, port) }
+}
+
+// A signal's passage through one switch.
+pub data Hop { station: Size, entry: Port, exit: Port }
+
+// The hops of a signal that enters a switch, up to `limit` of them.
+spec fn walk(ring: [Position], station: Int, entry: Port, limit: Int) -> [Hop] {
+  if limit <= 0 or not (0 <= station < ring.size <= 1 << 48) { return [] }
+  exit = exit_port(ring[station], entry)
+  [Hop { station, entry, exit }] + match exit {
+    :outer | :amplifier => []
+    :above => walk(ring, if station == ring.size - 1 { 0 } else { station + 1 }, :below, limit - 1)
+    :below => walk(ring, if station == 0 { ring.size - 1 } else { station - 1 }, :above, limit - 1)
+  }
+}
+
+// A signal goes at most once around, so only its first switch can be passed twice.
+pub spec fn hops_from(ring: [Position], station: Int, entry: Port) -> [Hop] {
+  walk(ring, station, entry, ring.size + 1)
+}
+
+// Follows a signal from where it enters the ring to where it leaves.
+pub fn trace(ring: [Position], start: Size, port: Port) -> List<Hop> {
+  require start < ring.size, port is :outer | :amplifier
+  claim result == hops_from(ring, start, port)
+  claim result.size > 0
+  claim every hop in result { hop.station < ring.size }
+
+  var hops = List<Hop>(), station = start, entry = port
+  while hops.size <= ring.size {
+    invariant station < ring.size
+    invariant every hop in hops { hop.station < ring.size }
+    invariant hops + walk(ring, station, entry, ring.size + 1 - hops.size)
+      == hops_from(ring, start, port)
+
+    exit = exit_port(ring[station], entry)
+    hops.push(Hop { station, entry, exit })
+    match exit {
+      :outer | :amplifier => return hops
+      :above => {
+        station = if station + 1 < ring.size { station + 1 } else { 0 }
+        entry = :below
+      }
+      :below => {
+        station = if station > 0 { station - 1 } else { ring.size - 1 }
+        entry = :above
+      }
+    }
+  }
+
+  panic("a signal that comes back to its first switch leaves the ring there")
+}
+
+// Turning a switch leaves alone every signal that doesn't pass through it.
+pub proof fn turn_is_local(was: [Position], now: [Position], turned: Int, start: Int, port: Port) {
+  require now.size == was.size
+  require every station in 0..was.size { station == turned or now[station] == was[station] }
+  require every hop in hops_from(was, start, port) { hop.station != turned }
+  claim hops_from(now, start, port) == hops_from(was, start, port)
+
+  walk_is_local(was, now, turned, start, port, was.size + 1)
+}
+
+proof fn walk_is_local(
+  was: [Position],
+  now: [Position],
+  turned: Int,
+  station: Int,
+  entry: Port,
+  limit: Int,
+) {
+  require now.size == was.size
+  require every other in 0..was.size { other == turned or now[other] == was[other] }
+  claim if (every hop in walk(was, station, entry, limit) { hop.station != turned }) {
+    walk(now, station, entry, limit) == walk(was, station, entry, limit)
+  }
+
+  if limit > 0 {
+    next = if station == was.size - 1 { 0 } else { station + 1 }
+    previous = if station == 0 { was.size - 1 } else { station - 1 }
+    walk_is_local(was, now, turned, next, :below, limit - 1)
+    walk_is_local(was, now, turned, previous, :above, limit - 1)
+  }
+}
