@@ -1,0 +1,240 @@
+// The payload's hardware, and the interlocks that protect it.
+//
+// Each station has an amplifier between two switches. The input ring brings it a channel's signal,
+// and the output ring takes its power to an antenna. At a spare's station, the outer ports have a
+// termination and a dummy load instead. A channel is known by the station where it enters.
+import ./layout { Layout }
+import ./ring { Hop, Position, hops_from, trace }
+
+pub type Side = input | output
+pub data Switch { side: Side, station: Size }
+
+// Whether a channel's signal is let into the input ring. A spare's station has no channel.
+pub type Drive = on | muted | no_channel
+
+// An amplifier on standby is warm, and gives no power.
+pub type Amplifier = off | standby | transmitting | failed
+
+// One change to the hardware. Each number is a station's.
+pub type Step =
+  | mute(Size)
+  | unmute(Size)
+  | warm(Size)
+  | transmit(Size)
+  | standby(Size)
+  | off(Size)
+  | turn(Switch, Position)
+  | fail_amplifier(Size)
+  | repair(Size)
+  | jam(Switch)
+  | unjam(Switch)
+
+pub type Refusal =
+  | no_such_unit
+  | already_so
+  | switch_powered
+  | switch_jammed
+  | no_load
+  | amplifier_cold
+  | amplifier_failed
+
+pub type Payload {
+  pub readonly drives: List<Drive>,
+  pub readonly amplifiers: List<Amplifier>,
+  pub readonly input: List<Position>,
+  pub readonly output: List<Position>,
+  pub readonly jammed: List<Switch>,
+}
+  claim @drives.size == @amplifiers.size == @input.size == @output.size
+
+  // An amplifier can't transmit unless its output reaches an antenna or a dummy load.
+  claim every station, amplifier in @amplifiers {
+    if amplifier is :transmitting { reaches_load(@output, station) }
+  }
+
+  // A switch never turns while power is passing through it.
+  claim every method { turns_only_cold(old self, self) }
+
+// No power passed through a switch that has turned, and none was put on in the same change.
+spec fn turns_only_cold(was: Payload, now: Payload) -> Bool {
+  now.input.size == was.input.size and every station in 0..was.input.size {
+    has_input_turned = now.input[station] != was.input[station]
+    has_output_turned = now.output[station] != was.output[station]
+    is_input_cold = now.drives == was.drives and not drive_passes(was, station)
+    is_output_cold = now.amplifiers == was.amplifiers and not output_passes(was, station)
+    (is_input_cold or not has_input_turned) and (is_output_cold or not has_output_turned)
+  }
+}
+
+// Every outer port of the output ring has an antenna or a dummy load.
+spec fn reaches_load(output: [Position], amplifier: Int) -> Bool {
+  hops_from(output, amplifier, :amplifier).last() is some(hop) and hop.exit is :outer
+}
+
+spec fn drive_passes(payload: Payload, station: Int) -> Bool {
+  any channel, drive in payload.drives {
+    drive is :on and any hop in hops_from(payload.input, channel, :outer) { hop.station == station }
+  }
+}
+
+// A transmitting amplifier gives noise power even when nothing drives it.
+spec fn output_passes(payload: Payload, station: Int) -> Bool {
+  any source, amplifier in payload.amplifiers {
+    amplifier is :transmitting
+      and any hop in hops_from(payload.output, source, :amplifier) { hop.station == station }
+  }
+}
+
+// Every channel starts on its own amplifier, and the spares start cold.
+pub fn Payload.new(layout: Layout) -> Payload {
+  size = layout.customers.size
+  Payload {
+    drives: layout.customers.map(customer => if customer is none { Drive.no_channel } else { :on }),
+    amplifiers: layout.customers.map(customer => {
+      if customer is none { Amplifier.off } else { :transmitting }
+    }),
+    input: List.filled(size, Position.straight),
+    output: List.filled(size, Position.straight),
+    jammed: [],
+  }
+}
+
+pub fn Payload.size(self) -> Size { @drives.size }
+
+pub fn Payload.has_channel(self, station: Size) -> Bool {
+  station < @size() and @drives[station] is not :no_channel
+}
+
+pub fn Payload.position(self, switch: Switch) -> Position {
+  match switch.side {
+    :input => @input[switch.station]
+    :output => @output[switch.station]
+  }
+}
+
+// Whether a station's channel, or for an output switch its amplifier, sends power through a switch.
+pub fn Payload.powers(self, source: Size, switch: Switch) -> Bool {
+  match switch.side {
+    :input => @drives[source] is :on and passes(trace(@input, source, :outer), switch.station)
+    :output => @amplifiers[source] is :transmitting
+      and passes(trace(@output, source, :amplifier), switch.station)
+  }
+}
+
+pub fn passes(hops: [Hop], station: Size) -> Bool { hops.any(hop => hop.station == station) }
+
+pub fn Payload.is_powered(self, switch: Switch) -> Bool {
+  claim result == match switch.side {
+    :input => drive_passes(self, switch.station)
+    :output => output_passes(self, switch.station)
+  }
+
+  for source in 0..@size() {
+    if @powers(source, switch) { return true }
+  }
+
+  false
+}
+
+// Returns the station whose antenna or dummy load takes an amplifier's output. Returns none if the
+// output leads into another amplifier's.
+pub fn Payload.load_of(self, amplifier: Size) -> Size? {
+  claim (result is not none) == reaches_load(@output, amplifier)
+
+  hops = trace(@output, amplifier, :amplifier)
+  end = hops[hops.size - 1]
+  if end.exit is :outer { end.station } else { none }
+}
+
+// Makes one change, unless an interlock or the hardware's state forbids it.
+pub fn Payload.apply(edit self, step: Step) fails Refusal {
+  claim if fails { self == old self }
+  claim if succeeds and step is :turn(switch, position) { @position(switch) == position }
+
+  match step {
+    :mute(channel) => @set_drive(channel, :muted)
+    :unmute(channel) => @set_drive(channel, :on)
+    :warm(station) => {
+      if @working_amplifier(station) is not :off { fail :already_so }
+      @amplifiers[station] = :standby
+    }
+    :transmit(station) => {
+      if @warm_amplifier(station) is :transmitting { fail :already_so }
+      if @load_of(station) is none { fail :no_load }
+      @amplifiers[station] = :transmitting
+    }
+    :standby(station) => {
+      if @warm_amplifier(station) is :standby { fail :already_so }
+      @amplifiers[station] = :standby
+    }
+    :off(station) => {
+      if @working_amplifier(station) is :off { fail :already_so }
+      @amplifiers[station] = :off
+    }
+    :turn(switch, position) => @turn(switch, position)
+    :fail_amplifier(station) => {
+      if @amplifier(station) is :failed { fail :already_so }
+      @amplifiers[station] = :failed
+    }
+    :repair(station) => {
+      if @amplifier(station) is not :failed { fail :already_so }
+      @amplifiers[station] = :off
+    }
+    :jam(switch) => {
+      if @is_jammed(switch) { fail :already_so }
+      @jammed.push(switch)
+    }
+    :unjam(switch) => {
+      if not @is_jammed(switch) { fail :already_so }
+      @jammed.retain(other => other != switch)
+    }
+  }
+}
+
+fn Payload.set_drive(edit self, channel: Size, drive: Drive) fails Refusal {
+  if not @has_channel(channel) { fail :no_such_unit }
+  if @drives[channel] == drive { fail :already_so }
+  @drives[channel] = drive
+}
+
+fn Payload.turn(edit self, switch: Switch, position: Position) fails Refusal {
+  if @is_jammed(switch) { fail :switch_jammed }
+  if @position(switch) == position { fail :already_so }
+  if @is_powered(switch) { fail :switch_powered }
+
+  spec was = @output
+  match switch.side {
+    :input => @input[switch.station] = position
+    :output => {
+      @output[switch.station] = position
+      prove every station, amplifier in @amplifiers {
+        if amplifier is :transmitting { reaches_load(@output, station) }
+      } by {
+        if amplifier is :transmitting {
+          ring.turn_is_local(was, @output, switch.station, station, :amplifier)
+        }
+      }
+    }
+  }
+}
+
+fn Payload.is_jammed(self, switch: Switch) -> Bool fails Refusal {
+  if switch.station >= @size() { fail :no_such_unit }
+  @jammed.has(switch)
+}
+
+fn Payload.amplifier(self, station: Size) -> Amplifier fails Refusal {
+  @amplifiers.get(station) else fail :no_such_unit
+}
+
+fn Payload.working_amplifier(self, station: Size) -> Amplifier fails Refusal {
+  amplifier = @amplifier(station)
+  if amplifier is :failed { fail :amplifier_failed }
+  amplifier
+}
+
+fn Payload.warm_amplifier(self, station: Size) -> Amplifier fails Refusal {
+  amplifier = @working_amplifier(station)
+  if amplifier is :off { fail :amplifier_cold }
+  amplifier
+}
