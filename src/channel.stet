@@ -1,0 +1,97 @@
+// A channel's path through the payload, its loss, and whether its customer is served.
+import ./payload { Payload, Side }
+import ./ring { Hop, hops_from, trace }
+
+pub type Decibels = Decimal(2)
+
+// The input ring is coaxial cable, and the output ring is waveguide.
+table switch_loss(side: Side) -> Decibels {
+  :input  => 0.20
+  :output => 0.05
+}
+
+table link_loss(side: Side) -> Decibels {
+  :input  => 0.30
+  :output => 0.15
+}
+
+// This lets a channel use an amplifier up to two stations away.
+pub const loss_budget: Decibels = 2.00
+
+// The loss along one ring, through so many switches and the links between them.
+pub fn ring_loss(side: Side, switches: Int) -> Decibels {
+  if switches == 0 {
+    0
+  } else {
+    switch_loss(side) * switches + link_loss(side) * (switches - 1)
+  }
+}
+
+// The way that the switches lead, whether or not there's power on it. `output` is empty if the
+// input ring doesn't lead to an amplifier.
+pub data SignalPath { input: List<Hop>, output: List<Hop> }
+
+pub fn path_of(payload: Payload, channel: Size) -> SignalPath {
+  claim result.input == hops_from(payload.input, channel, :outer)
+  claim result.input.last() is some(end)
+    and result.output
+      == if end.exit is :amplifier {
+        hops_from(payload.output, end.station, :amplifier)
+      } else {
+        []
+      }
+
+  input = trace(payload.input, channel, :outer)
+  end = input[input.size - 1]
+  if end.exit is not :amplifier { return SignalPath { input, output: [] } }
+  SignalPath { input, output: trace(payload.output, end.station, :amplifier) }
+}
+
+pub fn SignalPath.amplifier(self) -> Size? { @output.first()?.station }
+
+pub fn SignalPath.loss(self) -> Decibels {
+  ring_loss(:input, @input.size) + ring_loss(:output, @output.size)
+}
+
+// If several things are wrong with a channel, its condition is the first of them.
+pub type Condition =
+  | muted
+  | no_amplifier
+  | amplifier_failed
+  | amplifier_idle
+  | misrouted
+  | over_budget
+  | in_service
+
+pub fn condition_of(payload: Payload, channel: Size) -> Condition {
+  require payload.has_channel(channel)
+
+  if payload.drives[channel] is :muted { return :muted }
+  path = path_of(payload, channel)
+  amplifier = path.amplifier() else return :no_amplifier
+  match payload.amplifiers[amplifier] {
+    :failed => return :amplifier_failed
+    :off | :standby => return :amplifier_idle
+    :transmitting => {}
+  }
+
+  // Each antenna's filter passes only its own channel.
+  if payload.load_of(amplifier) != channel { return :misrouted }
+  if path.loss() > loss_budget { :over_budget } else { :in_service }
+}
+
+pub fn is_in_service(payload: Payload, station: Size) -> Bool {
+  payload.has_channel(station) and condition_of(payload, station) is :in_service
+}
+
+pub fn channels_of(payload: Payload) -> List<Size> {
+  claim every station in 0..payload.size() { result.has(station) == payload.has_channel(station) }
+  claim every channel in result { payload.has_channel(channel) }
+
+  var channels = List<Size>()
+  for station in 0..payload.size() {
+    if payload.has_channel(station) { channels.push(station) }
+  }
+
+  channels
+}
