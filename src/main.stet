@@ -10,6 +10,7 @@ import net
 import serving
 import tasks
 import ./layout { Layout, default_layout, layout_help }
+import ./payload { Payload }
 import ./protocol
 
 const host: Host = "127.0.0.1"
@@ -36,7 +37,7 @@ fn next_datagram(socket: net.Socket) -> tasks.Next<Datagram> {
 }
 
 fn handle_datagram(socket: net.Socket, layout: Layout, datagram: Datagram) {
-  reply = protocol.answer(layout, datagram.bytes) else return
+  reply = protocol.answer(layout, Payload(layout), datagram.bytes) else return
 
   // Any request may be repeated, so an operator who gets no reply asks again.
   _ = Udp.reply(socket, datagram.sender, reply)

@@ -15,9 +15,29 @@ fn send(datagram: [u8], operator: Str = "operator") -> Text {
   write_bytes(operator, datagram, 100ms).bytes().utf8_lossy()
 }
 
-test "status lists the channels" {
+fn lines(expected: [Str]) -> Text { "{expected.join("\n")}\n" }
+
+test "telemetry reports the channels, the hardware and a channel's path" {
   with_server("Ann,spare,Bob", () => {
-    expect send("7 status\n") == "ok 7 status\nC1 Ann\nC3 Bob\n"
+    expect send("7 status\n")
+      == lines(["ok 7 status", "C1 Ann A1 0.25dB in-service", "C3 Bob A3 0.25dB in-service"])
+    expect send("8 hardware") == lines([
+      "ok 8 hardware",
+      "I1 straight powered | A1 transmitting | O1 straight powered",
+      "I2 straight | A2 off | O2 straight",
+      "I3 straight powered | A3 transmitting | O3 straight powered",
+    ])
+    expect send("9 trace C3") == lines([
+      "ok 9 trace",
+      "C3 Bob A3 0.25dB in-service",
+      "I3 outer -> amplifier",
+      "A3 transmitting",
+      "O3 amplifier -> outer",
+      "ends antenna C3",
+      "margin 1.75dB",
+    ])
+    expect send("10 trace C2") == "error 10 no-such-unit\n"
+    expect send("11 trace C4") == "error 11 no-such-unit\n"
   })
 }
 
