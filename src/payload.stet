@@ -238,3 +238,10 @@ fn Payload.warm_amplifier(self, station: Size) -> Amplifier fails Refusal {
   if amplifier is :off { fail :amplifier_cold }
   amplifier
 }
+
+// Returns the payload as a step would leave it, or none if the step would be refused.
+pub fn Payload.after(self, step: Step) -> Payload? {
+  var next = copy self
+  next.apply(step) catch _ { return none }
+  next
+}

@@ -1,0 +1,79 @@
+// A list of steps that has been rehearsed on a copy of the payload, and what it does to customers.
+import ./channel { channels_of, is_in_service, path_of }
+import ./payload { Payload, Refusal, Step }
+
+// `states[n]` is the payload once n steps have been taken.
+pub type Plan { pub readonly steps: List<Step>, pub readonly states: List<Payload> }
+  claim @states.size == @steps.size + 1
+  claim every at, step in @steps { @states[at].after(step) == @states[at + 1] }
+
+pub fn Plan.new(start: Payload) -> Plan { Plan { steps: [], states: [start] } }
+
+pub fn Plan.start(self) -> read Payload { @states[0] }
+
+pub fn Plan.end(self) -> read Payload { @states[@steps.size] }
+
+pub fn Plan.add(edit self, step: Step) fails Refusal {
+  claim @start() == old @start()
+  claim @steps == if succeeds { old @steps + [step] } else { old @steps }
+
+  var next = copy @end()
+  next.apply(step)
+  @steps.push(step)
+  @states.push(next)
+}
+
+// The channels whose paths the plan will change.
+pub fn Plan.rerouted(self) -> List<Size> {
+  claim every channel: Size {
+    result.has(channel)
+      == (@start().has_channel(channel) and path_of(@start(), channel) != path_of(@end(), channel))
+  }
+
+  channels_of(@start()).filter(channel => path_of(@start(), channel) != path_of(@end(), channel))
+}
+
+// The channels that are in service now, and won't be at some point of the plan.
+pub fn Plan.interrupted(self) -> List<Size> {
+  claim every channel: Size {
+    result.has(channel)
+      == (is_in_service(@start(), channel)
+        and any state in @states { not is_in_service(state, channel) })
+  }
+
+  channels_of(@start()).filter(channel => {
+    is_in_service(@start(), channel) and @states.any(state => not is_in_service(state, channel))
+  })
+}
+
+// When each step takes effect, counted from the plan's start.
+pub fn Plan.schedule(self, warmup: Duration) -> List<Duration> {
+  claim result.size == @steps.size
+
+  var times = List<Duration>(), time = 0s
+  for at, step in @steps {
+    time += match step {
+      // Amplifiers that are listed together warm up together.
+      :warm(_) => if at > 0 and @steps[at - 1] is :warm(_) { 0s } else { warmup }
+      :turn(_, _) => 500ms
+      :mute(_) | :unmute(_) | :transmit(_) | :standby(_) | :off(_) => 100ms
+      :fail_amplifier(_) | :repair(_) | :jam(_) | :unjam(_) => 0s
+    }
+
+    times.push(time)
+  }
+
+  times
+}
+
+// How long an interrupted channel is out of service. Returns none if the plan leaves it out.
+pub fn Plan.outage(self, channel: Size, warmup: Duration) -> Duration? {
+  if not is_in_service(@end(), channel) { return none }
+  times = @schedule(warmup)
+  var outage = 0s
+  for at in 1..times.size {
+    if not is_in_service(@states[at], channel) { outage += times[at] - times[at - 1] }
+  }
+
+  outage
+}
