@@ -1,0 +1,141 @@
+// The satellite's command handler. Arming an order previews its plan and gives it a ticket, and
+// executing that ticket runs the plan. Datagrams are lost and repeated, so all of it can be asked
+// for twice.
+import ./order { Order, plan_for }
+import ./payload { Payload }
+import ./plan { Plan }
+
+const max_remembered = 1000
+
+pub type Ticket = distinct Int
+
+pub data Armed { ticket: Ticket, order: Order, plan: Frozen<Plan> }
+
+// `taken` counts the steps that have taken effect.
+pub data Run { ticket: Ticket, plan: Frozen<Plan>, began: MonotonicTime, taken: Size }
+
+pub type Progress = running | done | canceled
+pub type CommandRefusal = busy | not_armed | too_late
+
+data Ended { ticket: Ticket, progress: Progress }
+
+pub type Controller {
+  pub readonly payload: Payload,
+  pub readonly warmup: Duration,
+  pub readonly run: Run? = none,
+  armed: List<Armed> = [],
+  next_ticket: Ticket,
+  ended: Deque<Ended> = Deque(),
+}
+  // A preview is never out of date while its plan can be executed.
+  claim every armed in @armed { armed.plan.start() == @payload }
+
+  // A running plan has the payload to itself, and the payload is where the preview said it would
+  // be.
+  claim if @run is some(run) {
+    @armed.is_empty()
+      and run.taken < run.plan.states.size
+      and @payload == run.plan.states[run.taken]
+  }
+
+  // Only a running plan changes the payload.
+  claim every method except [advance] { @payload == old @payload }
+
+  // A ticket always stands for the same plan, and once it's no longer armed it never is again.
+  claim every armed in @armed { armed.ticket < @next_ticket }
+  claim every method {
+    @next_ticket >= old @next_ticket
+      and every armed in @armed { (old @armed).has(armed) or armed.ticket >= old @next_ticket }
+  }
+
+pub fn Controller.new(payload: Payload, warmup: Duration, first_ticket: Ticket) -> Controller {
+  Controller { payload, warmup, next_ticket: first_ticket }
+}
+
+// An order that's already armed keeps its ticket, so there's at most one plan for each order.
+pub fn Controller.arm(edit self, order: Order) -> Armed {
+  claim @run == old @run
+  claim if succeeds { @armed.has(result) and result.order == order }
+
+  if @run is not none { fail CommandRefusal.busy }
+  if @armed.first_where(armed => armed.order == order) is some(armed) { return armed }
+  armed = Armed { ticket: @next_ticket, order, plan: Frozen.of(plan_for(@payload, order)) }
+  @next_ticket += 1
+  @armed.push(armed)
+  armed
+}
+
+// Starts a ticket's plan, if it's armed. That disarms the rest, whose previews would go stale.
+pub fn Controller.execute(edit self, ticket: Ticket, now: MonotonicTime) {
+  claim match (old @armed).first_where(armed => armed.ticket == ticket) {
+    some(armed) => @armed.is_empty()
+      and @run == Run { ticket, plan: armed.plan, began: now, taken: 0 }
+    none => @run == old @run and @armed == old @armed
+  }
+
+  armed = @armed.first_where(armed => armed.ticket == ticket) else return
+  @run = Run { ticket, plan: armed.plan, began: now, taken: 0 }
+  @armed.clear()
+}
+
+// Withdraws a plan, unless one of its steps has taken effect. A plan that stopped halfway would
+// leave customers cut off.
+pub fn Controller.cancel(edit self, ticket: Ticket) fails CommandRefusal {
+  claim @run == old @run or (@run is none and old @run is some(run) and run.taken == 0)
+
+  if @armed.any(armed => armed.ticket == ticket) {
+    @armed.retain(armed => armed.ticket != ticket)
+  } else if @run is some(run) and run.ticket == ticket and run.taken == 0 {
+    @run = none
+  } else {
+    if @progress(ticket) is :canceled { return }
+    fail :too_late
+  }
+
+  remember(edit @ended, Ended { ticket, progress: :canceled })
+}
+
+// Takes the running plan's steps that are due. Nothing can see the payload between two requests,
+// so it's enough to call this for each of them.
+pub fn Controller.advance(edit self, now: MonotonicTime) {
+  claim match old @run {
+    none => @run is none and @payload == old @payload
+    some(was) => match @run {
+      some(run) => run == Run { ..was, taken: run.taken } and run.taken >= was.taken
+      none => @payload == was.plan.end()
+    }
+  }
+
+  run = copy @run else return
+  times = run.plan.schedule(@warmup)
+  var taken = run.taken, payload = copy @payload
+  while taken < times.size and times[taken] <= now - run.began {
+    invariant run.taken <= taken <= times.size and payload == run.plan.states[taken]
+
+    payload = payload.after(run.plan.steps[taken]) else panic("the step passed its rehearsal")
+    taken += 1
+  }
+
+  @payload = payload
+  if taken < times.size {
+    @run = Run { ..run, taken }
+  } else {
+    @run = none
+    remember(edit @ended, Ended { ticket: run.ticket, progress: :done })
+  }
+}
+
+// What has become of a ticket that was executed or canceled.
+pub fn Controller.progress(self, ticket: Ticket) -> Progress fails CommandRefusal {
+  if @run?.ticket == ticket { return :running }
+  for ended in @ended {
+    if ended.ticket == ticket { return ended.progress }
+  }
+
+  fail :not_armed
+}
+
+fn remember(edit history: Deque<Ended>, ended: Ended) {
+  if history.size == max_remembered { _ = history.pop_front() }
+  history.push_back(ended)
+}

@@ -1,0 +1,17 @@
+// What an operator can arm, and the plan that carries it out.
+import ./payload { Payload, Step }
+import ./plan { Plan }
+
+pub type Order = step(Step)
+
+pub fn plan_for(payload: Payload, order: Order) -> Plan {
+  claim if succeeds { result.start() == payload }
+
+  match order {
+    :step(step) => {
+      var plan = Plan(payload)
+      plan.add(step)
+      plan
+    }
+  }
+}
