@@ -1,4 +1,4 @@
-// amplifier-ring --port PORT [--ring NAME,NAME,spare,…]
+// amplifier-ring --port PORT [--ring NAME,NAME,spare,…] [--warmup 180s]
 //
 // Simulates a satellite's ring of amplifiers, and answers its ground operators over UDP.
 //
@@ -8,7 +8,9 @@
 import cli
 import net
 import serving
+import shared_state { SharedState }
 import tasks
+import ./controller { Controller, Ticket }
 import ./layout { Layout, default_layout, layout_help }
 import ./payload { Payload }
 import ./protocol
@@ -16,9 +18,14 @@ import ./protocol
 const host: Host = "127.0.0.1"
 const max_request_size = 256
 
+shared port Satellite = SharedState<Controller>
+
+type Warmup = Duration where it >= 0s
+
 data Options is cli.Cli {
   port: net.Port,               // where to listen, on this machine
   ring: Text = default_layout,  // each station's customer, or "spare"
+  warmup: Warmup = 180s,        // how long a cold amplifier takes to warm up
 }
 
 data Datagram { sender: net.Peer, bytes: List<u8> }
@@ -37,7 +44,9 @@ fn next_datagram(socket: net.Socket) -> tasks.Next<Datagram> {
 }
 
 fn handle_datagram(socket: net.Socket, layout: Layout, datagram: Datagram) {
-  reply = protocol.answer(layout, Payload(layout), datagram.bytes) else return
+  reply = shared_state.change(Satellite, (controller, _) => {
+    protocol.answer(layout, edit controller, datagram.bytes, Clock.monotonic())
+  }) else return
 
   // Any request may be repeated, so an operator who gets no reply asks again.
   _ = Udp.reply(socket, datagram.sender, reply)
@@ -60,7 +69,12 @@ fn main() {
   _serving = serving.begin()
   socket = net.listen_udp(host, options.port)
   Console.line("listening on {host}:{options.port.number()}")
-  was_told_to_stop =
-    tasks.cancel_when(() => serve(socket, layout), () => { _ = Signal.wait_for_term() })
-  if not was_told_to_stop { fail SocketFailed {} }
+
+  // Tickets start at random, so that one from before a restart is unlikely to name a new plan.
+  first_ticket = Ticket(100_000 + Random.below(800_000))
+  with Satellite = shared_state.new(Controller(Payload(layout), options.warmup, first_ticket)) {
+    was_told_to_stop =
+      tasks.cancel_when(() => serve(socket, layout), () => { _ = Signal.wait_for_term() })
+    if not was_told_to_stop { fail SocketFailed {} }
+  }
 }

@@ -1,5 +1,6 @@
 // These tests run the real main on a simulated network and clock.
-import server/scenarios { checkpoint, send_sigterm, udp_connect_to, write_bytes }
+import tasks
+import server/scenarios { checkpoint, move_clock, send_sigterm, udp_connect_to, wait, write_bytes }
 
 with scenarios
 
@@ -10,17 +11,30 @@ fn with_server(ring: Str, scenario: fn()) {
   })
 }
 
-// Sends a datagram, and returns the reply, which is empty if none came. Each takes about 100 ms.
+// Sends a datagram, and returns the reply, which is empty if none came.
 fn send(datagram: [u8], operator: Str = "operator") -> Text {
   write_bytes(operator, datagram, 100ms).bytes().utf8_lossy()
 }
 
 fn lines(expected: [Str]) -> Text { "{expected.join("\n")}\n" }
 
+fn ticket_in(reply: Str) -> Text {
+  ["ok", _, "armed", ticket, ..] = reply.words().list()[..] else panic("not armed: {reply}")
+  ticket
+}
+
+// Arms an order, executes it, and waits until it's done.
+fn command(order: Str) {
+  ticket = ticket_in(send("1 arm {order}"))
+  _ = send("2 execute {ticket}")
+  wait(200s)
+  expect send("3 execute {ticket}") == "ok 3 done {ticket}\n"
+}
+
 test "telemetry reports the channels, the hardware and a channel's path" {
   with_server("Ann,spare,Bob", () => {
     expect send("7 status\n")
-      == lines(["ok 7 status", "C1 Ann A1 0.25dB in-service", "C3 Bob A3 0.25dB in-service"])
+      == lines(["ok 7 idle", "C1 Ann A1 0.25dB in-service", "C3 Bob A3 0.25dB in-service"])
     expect send("8 hardware") == lines([
       "ok 8 hardware",
       "I1 straight powered | A1 transmitting | O1 straight powered",
@@ -38,6 +52,66 @@ test "telemetry reports the channels, the hardware and a channel's path" {
     ])
     expect send("10 trace C2") == "error 10 no-such-unit\n"
     expect send("11 trace C4") == "error 11 no-such-unit\n"
+  })
+}
+
+test "a failure is previewed, and happens only when it's executed" {
+  with_server("Ann,spare", () => {
+    preview = send("1 arm fail A1")
+    ticket = ticket_in(preview)
+    expect preview == lines([
+      "ok 1 armed {ticket}",
+      "service 1 -> 0 of 1",
+      "interrupt C1 Ann indefinitely",
+      "step 0.0s fail A1",
+    ])
+    expect send("2 status") == lines(["ok 2 idle", "C1 Ann A1 0.25dB in-service"])
+    expect send("3 execute {ticket}") == "ok 3 done {ticket}\n"
+    expect send("4 status") == lines(["ok 4 idle", "C1 Ann A1 0.25dB amplifier-failed"])
+  })
+}
+
+test "the interlocks refuse an order when it's armed" {
+  with_server("Ann,spare,spare", () => {
+    expect send("1 arm turn I1 up") == "error 1 switch-powered\n"
+    expect send("2 arm turn O1 down") == "error 2 switch-powered\n"
+    for order in ["warm A2", "turn O2 down", "turn O3 up", "jam O3"] { command(order) }
+    expect send("3 arm transmit A2") == "error 3 no-load\n"
+    expect send("4 arm turn O3 down") == "error 4 switch-jammed\n"
+    expect send("5 hardware").ends_with("I3 straight | A3 off | O3 up jammed\n")
+  })
+}
+
+test "a warmup can be polled and canceled, whatever the wall clock does" {
+  with_server("Ann,spare", () => {
+    ticket = ticket_in(send("1 arm warm A2"))
+    expect send("2 execute {ticket}") == "ok 2 running {ticket} step 1 of 1 180.0s left\n"
+    move_clock(1h)
+    wait(100s)
+    expect send("3 status").starts_with("ok 3 running {ticket} step 1 of 1 80.0s left\n")
+    expect send("4 arm mute C1") == "error 4 busy\n"
+    expect send("5 cancel {ticket}") == "ok 5 canceled {ticket}\n"
+    expect send("6 execute {ticket}") == "ok 6 canceled {ticket}\n"
+    wait(100s)
+    expect send("7 hardware").contains("A2 off")
+  })
+}
+
+// Each of these orders is safe alone. After the `transmit`, the `turn` would be under power.
+test "when operators execute at once, only one of their plans runs" {
+  with_server("Ann,spare", () => {
+    command("warm A2")
+    tickets = ["transmit A2", "turn O2 up"].map(order => ticket_in(send("1 arm {order}")))
+    for i in 0..2 { udp_connect_to("operator-{i}", 8090) }
+    replies = simulate(only: [], () => {
+      tasks.map_index(2, i => send("2 execute {tickets[i]}", "operator-{i}"))
+    })
+
+    winner = replies.find_where(reply => reply.starts_with("ok 2 running")) else panic("none ran")
+    expect replies[1 - winner] == "error 2 not-armed\n"
+    wait(1s)
+    outcomes = ["A2 transmitting | O2 straight powered\n", "A2 standby | O2 up\n"]
+    expect send("3 hardware").ends_with(outcomes[winner])
   })
 }
 
