@@ -1,5 +1,5 @@
 // A channel's path through the payload, its loss, and whether its customer is served.
-import ./payload { Payload, Side }
+import ./payload { Payload, Side, Switch, passes }
 import ./ring { Hop, hops_from, trace }
 
 pub type Decibels = Decimal(2)
@@ -48,6 +48,10 @@ pub fn path_of(payload: Payload, channel: Size) -> SignalPath {
 }
 
 pub fn SignalPath.amplifier(self) -> Size? { @output.first()?.station }
+
+pub fn SignalPath.passes(self, switch: Switch) -> Bool {
+  passes(if switch.side is :input { @input[..] } else { @output[..] }, switch.station)
+}
 
 pub fn SignalPath.loss(self) -> Decibels {
   ring_loss(:input, @input.size) + ring_loss(:output, @output.size)
