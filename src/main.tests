@@ -97,6 +97,57 @@ test "a warmup can be polled and canceled, whatever the wall clock does" {
   })
 }
 
+test "a recovery is previewed, runs on its schedule, and can't be stopped halfway" {
+  with_server(default_layout, () => {
+    command("fail A3")
+    preview = send("1 arm recover")
+    ticket = ticket_in(preview)
+    expect preview == lines([
+      "ok 1 armed {ticket}",
+      "service 11 -> 12 of 12",
+      "reroute C3 Cobalt A3 0.25dB amplifier-failed -> A5 1.65dB in-service",
+      "reroute C5 Ember A5 0.25dB in-service -> A6 0.95dB in-service",
+      "interrupt C5 Ember 1.3s",
+      "step 180.0s warm A6",
+      "step 180.5s turn I6 up",
+      "step 181.0s turn O6 up",
+      "step 181.1s mute C5",
+      "step 181.6s turn I5 up",
+      "step 181.7s standby A5",
+      "step 182.2s turn O5 up",
+      "step 182.3s transmit A6",
+      "step 182.4s unmute C5",
+      "step 182.5s mute C3",
+      "step 183.0s turn I3 up",
+      "step 183.5s turn O3 up",
+      "step 183.6s transmit A5",
+      "step 183.7s unmute C3",
+    ])
+    expect send("1 arm recover") == preview
+
+    _ = send("2 execute {ticket}")
+    wait(180s)
+    expect send("3 status").contains("\nC5 Ember A5 0.25dB in-service\n")
+    expect send("4 cancel {ticket}") == "error 4 too-late\n"
+    wait(1.5s)
+    expect send("5 status").contains("\nC5 Ember A5 0.25dB muted\n")
+    wait(2.2s)
+    expect send("6 status").count("in-service") == 12
+    expect send("7 execute {ticket}") == "ok 7 done {ticket}\n"
+    expect send("8 arm recover") == "error 8 nothing-to-recover\n"
+  })
+}
+
+test "a recovery that was armed before another failure can't be executed" {
+  with_server("Ann,spare", () => {
+    command("fail A1")
+    ticket = ticket_in(send("1 arm recover C1"))
+    command("fail A2")
+    expect send("2 execute {ticket}") == "error 2 not-armed\n"
+    expect send("3 arm recover C1") == "error 3 no-route\n"
+  })
+}
+
 // Each of these orders is safe alone. After the `transmit`, the `turn` would be under power.
 test "when operators execute at once, only one of their plans runs" {
   with_server("Ann,spare", () => {

@@ -1,8 +1,9 @@
 // What an operator can arm, and the plan that carries it out.
 import ./payload { Payload, Step }
 import ./plan { Plan }
+import ./recovery { plan_recovery }
 
-pub type Order = step(Step)
+pub type Order = step(Step) | recover(only: Size?)
 
 pub fn plan_for(payload: Payload, order: Order) -> Plan {
   claim if succeeds { result.start() == payload }
@@ -13,5 +14,6 @@ pub fn plan_for(payload: Payload, order: Order) -> Plan {
       plan.add(step)
       plan
     }
+    :recover(only) => plan_recovery(payload, only)
   }
 }

@@ -4,6 +4,7 @@ import ./layout { Layout }
 import ./notation { hyphenated, seconds }
 import ./payload { Refusal }
 import ./preview { preview_lines }
+import ./recovery { RecoveryRefusal }
 import ./request { Request, parse_request }
 import ./telemetry
 
@@ -23,6 +24,7 @@ pub fn answer(
   lines = carry_out(layout, edit controller, request, now) catch e {
     reason = match e {
       Refusal(refusal) => refusal.name
+      RecoveryRefusal(refusal) => refusal.name
       CommandRefusal(refusal) => refusal.name
     }
 

@@ -16,6 +16,8 @@ pub fn parse_request(words: [Str]) -> Request? {
     ["status"] => :status
     ["hardware"] => :hardware
     ["trace", channel] => :trace(try parse_channel(channel))
+    ["arm", "recover"] => :arm(:recover(none))
+    ["arm", "recover", channel] => :arm(:recover(try parse_channel(channel)))
     ["arm", ..] => :arm(:step(try parse_step(words[1..])))
     ["execute", ticket] => :execute(Ticket(try ticket.parse_digits(10)))
     ["cancel", ticket] => :cancel(Ticket(try ticket.parse_digits(10)))
