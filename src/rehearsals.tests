@@ -1,0 +1,150 @@
+// Rehearses random failures, and compares each recovery and its preview with the plain model.
+import random
+import ./helpers { input, output, payload_of }
+import ./layout { Layout }
+import ./model { Score, best_score, is_harmful, model_path, model_serves }
+import ./payload { Payload, Step }
+import ./plan { Plan }
+import ./preview { preview_lines }
+import ./recovery { plan_recovery }
+import ./ring { Position }
+
+fn stations_where(payload: Payload, test: fn(Int) -> Bool) -> List<Int> {
+  List.filled_by(payload.size(), station => Int(station)).filter(station => test(station))
+}
+
+fn random_payload(edit rng: random.Rng, size: Size) -> Payload {
+  payload_of(List.filled_by(size, _ => if rng.below(3) == 0 { "." } else { "c" }).join(""))
+}
+
+// Tries what an operator might do by hand, wisely or not.
+fn meddle(edit rng: random.Rng, edit payload: Payload) {
+  station = rng.below(payload.size())
+  switch = if rng.below(2) == 0 { input(station) } else { output(station) }
+  turn = Step.turn(switch, Position.all[rng.below(3)])
+  choices: List<List<Step>> = [
+    [turn],
+    [:mute(station), turn, :unmute(station)],
+    [:standby(station), turn, :transmit(station)],
+    [:warm(station), :transmit(station)],
+    [:mute(station)],
+    [:unmute(station)],
+    [:off(station)],
+    [:repair(station)],
+    [:jam(switch)],
+    [:unjam(switch)],
+  ]
+  for step in choices[rng.below(choices.size)] {
+    next = payload.after(step) else continue
+    expect not is_harmful(payload, next)
+    payload = next
+  }
+}
+
+// The channels that a preview's lines of one kind name.
+fn named(preview: [Text], kind: Str) -> List<Int> {
+  preview.filter_map(line => {
+    name = try (try line.strip_prefix("{kind} C")).words().first()
+    (try name.to_int()) - 1
+  })
+}
+
+fn check_plan(plan: Plan) {
+  start = plan.start()
+  for at in 1..plan.states.size { expect not is_harmful(plan.states[at - 1], plan.states[at]) }
+
+  moved = stations_where(start, channel => {
+    path = model_path(start.input, start.output, channel)
+    start.drives[channel] is not :no_channel
+      and plan.states.any(state => model_path(state.input, state.output, channel) != path)
+  })
+
+  cut = stations_where(start, channel => {
+    model_serves(start, channel) and plan.states.any(state => not model_serves(state, channel))
+  })
+
+  preview = preview_lines(Layout { customers: List.filled(start.size(), "Ann") }, plan, 1h)
+  expect named(preview, "reroute") == moved and named(preview, "interrupt") == cut
+
+  // Whoever is cut comes back, is cut only once, and doesn't wait for a warmup.
+  for channel in cut {
+    var served = plan.states.map(state => model_serves(state, channel))
+    served.dedup()
+    expect served == [true, false, true] and moved.has(channel)
+    expect plan.outage(channel, 1h) is some(outage) and outage < 1h
+  }
+
+  expect plan.end().drives == start.drives
+}
+
+// Recovers if it can, and returns how well that went.
+fn recover(edit payload: Payload, only: Size?, lost: [Int]) -> Score {
+  plan = plan_recovery(payload, only) catch _ { return Score { restored: 0, disturbed: 0 } }
+  check_plan(plan)
+  payload = plan.end()
+  Score {
+    restored: lost.count(channel => model_serves(payload, channel)),
+    disturbed: plan.interrupted().size,
+  }
+}
+
+fn lost_in(payload: Payload, only: Size?) -> List<Int> {
+  stations_where(payload, channel => {
+    payload.drives[channel] is :on
+      and not model_serves(payload, channel)
+      and (only is none or only == channel)
+  })
+}
+
+fn fail_one(edit rng: random.Rng, edit payload: Payload) {
+  if payload.after(:fail_amplifier(rng.below(payload.size()))) is some(next) { payload = next }
+}
+
+test "on a small ring in any state, no setting of the switches beats a recovery" {
+  set_time_limit(120s)
+  var rng = random.new(1), shuffles = 0
+  for round in 0..1200 {
+    var payload = random_payload(edit rng, 2 + round % 4)
+    for _ in 0..3 {
+      for _ in 0..rng.below(6) { meddle(edit rng, edit payload) }
+      fail_one(edit rng, edit payload)
+      only: Size? = if rng.below(4) == 0 { rng.below(payload.size()) } else { none }
+      lost = lost_in(payload, only)
+      best = best_score(payload, lost, is_mirrored: false)
+      expect recover(edit payload, only, lost) == best
+      if best.disturbed > 0 { shuffles += 1 }
+    }
+  }
+
+  expect shuffles >= 10
+}
+
+test "on a ring too large for a route to go around, no setting beats a recovery" {
+  set_time_limit(120s)
+  var rng = random.new(2), shuffles = 0
+  for _ in 0..150 {
+    var payload = random_payload(edit rng, 9)
+    for _ in 0..3 {
+      for _ in 0..=rng.below(2) { fail_one(edit rng, edit payload) }
+      lost = lost_in(payload, none)
+      best = best_score(payload, lost, is_mirrored: true)
+      expect recover(edit payload, none, lost) == best
+      if best.disturbed > 0 { shuffles += 1 }
+    }
+  }
+
+  expect shuffles >= 10
+}
+
+test "on a ring of any size, a recovery is safe, matches its preview and leaves nothing undone" (
+  seed: u32,
+) {
+  var rng = random.new(seed)
+  var payload = random_payload(edit rng, 2 + rng.below(63))
+  for _ in 0..4 {
+    for _ in 0..rng.below(payload.size()) { meddle(edit rng, edit payload) }
+    for _ in 0..=rng.below(3) { fail_one(edit rng, edit payload) }
+    _ = recover(edit payload, none, lost_in(payload, none))
+    expect recover(edit payload, none, lost_in(payload, none)).restored == 0
+  }
+}
