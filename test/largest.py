@@ -1,0 +1,93 @@
+#!/usr/bin/env python3
+"""Runs the built server on real sockets, with the largest ring and the longest names."""
+import os
+import socket
+import subprocess
+import time
+from concurrent.futures import ThreadPoolExecutor
+from contextlib import contextmanager
+
+PROGRAM, PORT = os.environ["PROGRAM"], os.environ["PORT"]
+NAME = "n" * 24
+
+
+@contextmanager
+def server(names):
+    options = ["--port", PORT, "--ring", ",".join(names), "--warmup", "200ms"]
+    process = subprocess.Popen([PROGRAM, *options], stdout=subprocess.PIPE, text=True)
+    try:
+        assert process.stdout.readline() == f"listening on 127.0.0.1:{PORT}\n"
+        yield
+    finally:
+        process.terminate()
+        assert process.wait(10) == 0
+
+
+def ask(request):
+    with socket.socket(socket.AF_INET, socket.SOCK_DGRAM) as client:
+        client.settimeout(20)
+        client.sendto(f"1 {request}".encode(), ("127.0.0.1", int(PORT)))
+        return client.recv(65536).decode()
+
+
+def arm(order):
+    began = time.monotonic()
+    preview = ask(f"arm {order}")
+    assert preview.startswith("ok 1 armed "), preview
+    if order == "recover":
+        print(f"{len(preview)} bytes of preview in {time.monotonic() - began:.3f} s")
+    return preview.split()[3], preview
+
+
+def execute(ticket):
+    deadline = time.monotonic() + 30
+    while (reply := ask(f"execute {ticket}")) != f"ok 1 done {ticket}\n":
+        assert reply.startswith(f"ok 1 running {ticket} ") and time.monotonic() < deadline, reply
+        time.sleep(0.02)
+
+
+def command(order):
+    execute(arm(order)[0])
+
+
+def the_longest_shuffle():
+    with server([NAME] * 63 + ["spare"]):
+        command("fail A32")
+        _, preview = arm("recover")
+        assert "\nservice 62 -> 63 of 63\n" in preview, preview
+        assert preview.count("\ninterrupt ") == 15, preview
+
+
+def the_widest_search():
+    """Every channel is lost, and every amplifier is free to take one."""
+    with server([NAME] * 64):
+        for station in range(1, 65):
+            command(f"fail A{station}")
+            command(f"repair A{station}")
+        ticket, preview = arm("recover")
+        assert "\nservice 0 -> 64 of 64\n" in preview, preview
+        execute(ticket)
+        assert ask("status").count(" in-service\n") == 64
+        assert ask("hardware").count(" powered") == 128
+        assert "\nends antenna C64\n" in ask("trace C64")
+
+
+def many_operators_share_one_recovery():
+    with server([NAME, "spare"] * 32), ThreadPoolExecutor(20) as operators:
+        command("fail A1")
+        tickets = list(operators.map(lambda _: ask("arm recover").split()[3], range(200)))
+        assert len(set(tickets)) == 1, tickets
+        list(operators.map(execute, tickets))
+        assert ask("status").count(" in-service\n") == 32
+
+
+def bad_options_are_refused():
+    for options in (["--ring", ",".join(["a"] * 65)], ["--ring", "a b,c"], ["--warmup=-1s"]):
+        ended = subprocess.run([PROGRAM, "--port", PORT, *options], capture_output=True, timeout=10)
+        assert ended.returncode == 2, ended
+
+
+the_longest_shuffle()
+the_widest_search()
+many_operators_share_one_recovery()
+bad_options_are_refused()
