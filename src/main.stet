@@ -68,7 +68,8 @@ fn main() {
   layout = Layout.parse(options.ring) else fail cli.invalid("amplifier-ring", layout_help)
   _serving = serving.begin()
   socket = net.listen_udp(host, options.port)
-  Console.line("listening on {host}:{options.port.number()}")
+  port = LocalPort.of_socket(socket) else fail SocketFailed {}
+  Console.line("listening on {host}:{port}")
 
   // Tickets start at random, so that one from before a restart is unlikely to name a new plan.
   first_ticket = Ticket(100_000 + Random.below(800_000))
