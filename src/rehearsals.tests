@@ -65,6 +65,8 @@ fn check_plan(plan: Plan) {
 
   preview = preview_lines(Layout { customers: List.filled(start.size(), "Ann") }, plan, 1h)
   expect named(preview, "reroute") == moved and named(preview, "interrupt") == cut
+  expect stations_where(start, channel => preview.any(line => line.words().has("C{channel + 1}")))
+    == moved
 
   // Whoever is cut comes back, is cut only once, and doesn't wait for a warmup.
   for channel in cut {
