@@ -20,3 +20,21 @@
    however often my datagram arrives.
 5. A recovery never costs me a channel that was working.
 6. A recovery brings back as many channels as it can, and disturbs as few working ones as it can.
+
+## Other rules
+- A transmitting amplifier counts as power in the output ring even if nothing drives it. An unmuted
+  channel counts as power in the input ring even if its amplifier has failed.
+- A channel's path is where the switches lead, so a failure or a mute doesn't change it.
+- Among recoveries that restore and disturb equally many channels, the best needs the fewest cold
+  amplifiers, then the fewest turns, and then has the least total loss. No customer has priority.
+- A recovery never unmutes a channel that an operator muted, but it may reroute it or take its
+  amplifier. It may also use an amplifier that an operator switched off.
+- A channel that's over the loss budget counts as lost, and not as working.
+- An amplifier that a recovery stops and doesn't use again stays on standby. A repaired one is off.
+- A jammed switch still passes signals in the position that it has.
+- Nothing can be armed while a plan runs, not even a fault. To rehearse a spare that fails during
+  its warmup, cancel the plan first, which leaves the spare off.
+- A ticket doesn't expire, and belongs to nobody. Operators who arm the same order share a ticket,
+  and any of them can execute or cancel it.
+- The outcomes of the last 1,000 tickets that were executed or canceled are remembered. An older
+  one gets `not-armed`.

@@ -1,6 +1,117 @@
 # Satellite spare amplifier ring
 
-A simulated satellite payload, commanded over UDP.
+A simulated satellite payload, commanded over UDP. Operators fail amplifiers and jam switches, and
+the simulator proposes a recovery that shuffles channels toward the spares, disturbing as few
+working ones as it can. A preview shows whom each plan affects before it's executed.
+
+## Try it
 
     stet build
-    tmp/main --port 7400
+    tmp/main --port 7400 --warmup 2s
+
+It listens on 127.0.0.1, and starts afresh each time. In another terminal, in bash:
+
+    exec 3<>/dev/udp/127.0.0.1/7400
+    ask() { printf '1 %s' "$*" >&3; timeout 2 dd bs=64k count=1 status=none <&3; }
+    ticket() { ask arm "$@" | awk 'NR == 1 { print $4 }'; }
+
+    ask execute "$(ticket fail A3)"
+    ask arm recover
+    ask execute "$(ticket recover)"
+    sleep 6; ask status
+
+Every spare is too far from C3, so the preview proposes to move one neighbor:
+
+    ok 1 armed 803728
+    service 11 -> 12 of 12
+    reroute C3 Cobalt A3 0.25dB amplifier-failed -> A5 1.65dB in-service
+    reroute C5 Ember A5 0.25dB in-service -> A6 0.95dB in-service
+    interrupt C5 Ember 1.3s
+    step 2.0s warm A6
+    step 2.5s turn I6 up
+    step 3.0s turn O6 up
+    step 3.1s mute C5
+    …
+    step 5.7s unmute C3
+
+`--warmup` is 180s by default. `--ring Ann,Bob,spare,Cy` gives each of 2 to 64 stations a customer
+or a spare. By default there are 12 channels, and spares at stations 6, 11 and 15.
+
+## The payload
+
+               :            :
+    C3 ------ I3 --- A3 --- O3 --- C3's antenna
+               |            |
+    unused -- I4 --- A4 --- O4 --- dummy load      (a spare's station)
+               :            :
+
+Each station has an input switch, an amplifier and an output switch. A switch has four ports: the
+outer one, the amplifier's, and links to the stations above (the next number) and below. The last
+station links to the first.
+
+| Position | Joins the outer port to | And joins |
+|-|-|-|
+| `straight` | the amplifier | above to below |
+| `up` | above | the amplifier to below |
+| `down` | below | the amplifier to above |
+
+An input switch loses 0.20 dB and an input link 0.30. On the output side those are 0.05 and 0.15.
+A channel is `in-service` if it goes through a transmitting amplifier to its own antenna and loses
+at most 2.00 dB. Otherwise it's `muted`, `no-amplifier`, `amplifier-failed`, `amplifier-idle`,
+`misrouted` or `over-budget`, whichever applies first.
+
+## The protocol
+
+A request is one datagram of up to 256 bytes: a number of your choice, and then its words. The reply
+is one datagram that begins `ok NUMBER` or `error NUMBER REASON`. A datagram that's longer, or isn't
+text that begins with a number, is ignored. If no reply comes, send the request again.
+
+| Request | Reply |
+|-|-|
+| `status` | `idle` or the running plan's progress, and each channel's amplifier, loss and condition |
+| `hardware` | Each switch and amplifier |
+| `trace C3` | A channel's path, port by port, and its margin |
+| `arm ORDER` | `armed TICKET` and a preview. Nothing changes yet |
+| `execute TICKET` | `running`, `done` or `canceled`. It starts the plan, and disarms all others |
+| `cancel TICKET` | `canceled`, if none of the plan's steps has taken effect, as during its warmup |
+
+| Order | Does |
+|-|-|
+| `recover`, `recover C3` | Brings back every lost channel that it can, or just that one |
+| `fail A3`, `repair A3`, `jam I3`, `unjam O3` | Injects or clears a fault, at once |
+| `mute C3`, `unmute C3` | Stops or starts a channel's signal, in 0.1 s |
+| `warm A6` | Takes an amplifier from off to standby, in the warmup time |
+| `transmit A6`, `standby A6`, `off A6` | Changes a warm amplifier's state, in 0.1 s |
+| `turn I3 up` | Turns a switch, in 0.5 s |
+
+A preview has the count of channels in service before and after, a `reroute` line for each channel
+whose path changes, an `interrupt` line for each that loses service, and the time at which each
+step takes effect.
+
+The reasons for an error are `bad-request`, `no-such-unit`, `already-so`, `switch-powered`,
+`switch-jammed`, `no-load`, `amplifier-cold`, `amplifier-failed`, `nothing-to-recover`,
+`channel-muted`, `no-route`, `busy` (a plan is running), `not-armed` and `too-late`.
+
+## How sure it is
+
+**Proved,** for every ring and every order:
+- A switch never turns while an unmuted channel or a transmitting amplifier sends power through it.
+- An amplifier never transmits unless its output reaches an antenna or a dummy load.
+- A plan's list of rerouted channels is exactly those whose paths differ between its start and its
+  end. Its list of interrupted ones is exactly those that are in service at its start, and out at
+  some point. Deciding what's in service, and printing the lists, are only tested.
+- An armed plan is never out of date. Only a running plan changes the payload, which passes only
+  through the states that were previewed.
+- A ticket starts its plan at most once. A plan can't be canceled once a step has taken effect.
+
+**Checked on every recovery,** before it's offered: it drops no working channel, and interrupts none
+that it doesn't reroute.
+
+**Only tested:**
+- A recovery restores as many channels as possible, and then disturbs as few as possible. It's
+  compared with every setting of the switches on rings of up to 5 stations, and with every setting
+  that's alike in both rings on 9.
+- A recovery cuts each working channel at most once, and never for a warmup.
+- Safe orders are accepted, and the losses, the timing and the protocol's text are right.
+
+At 64 stations, the widest search that we tried took about 0.1 s, during which other requests wait.
