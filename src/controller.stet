@@ -110,6 +110,7 @@ pub fn Controller.advance(edit self, now: MonotonicTime) {
   times = run.plan.schedule(@warmup)
   var taken = run.taken, payload = copy @payload
   while taken < times.size and times[taken] <= now - run.began {
+    // The real payload follows the rehearsal, state by state.
     invariant run.taken <= taken <= times.size and payload == run.plan.states[taken]
 
     payload = payload.after(run.plan.steps[taken]) else panic("the step passed its rehearsal")

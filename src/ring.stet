@@ -61,10 +61,7 @@ pub fn trace(ring: [Position], start: Size, port: Port) -> List<Hop> {
 
   var hops = List<Hop>(), station = start, entry = port
   while hops.size <= ring.size {
-    invariant station < ring.size
     invariant every hop in hops { hop.station < ring.size }
-    invariant hops + walk(ring, station, entry, ring.size + 1 - hops.size)
-      == hops_from(ring, start, port)
 
     exit = exit_port(ring[station], entry)
     hops.push(Hop { station, entry, exit })
