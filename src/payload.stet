@@ -15,6 +15,8 @@ pub type Drive = on | muted | no_channel
 // An amplifier on standby is warm, and gives no power.
 pub type Amplifier = off | standby | transmitting | failed
 
+pub spec fn Amplifier.is_warm(self) -> Bool { self is :standby | :transmitting }
+
 // One change to the hardware. Each number is a station's.
 pub type Step =
   | mute(Size)
@@ -55,6 +57,20 @@ pub type Payload {
   // A switch never turns while power is passing through it.
   claim every method { turns_only_cold(old self, self) }
 
+  // A jammed switch never turns.
+  claim every method {
+    every switch in old @jammed {
+      if switch.station < @size() { @position(switch) == (old self).position(switch) }
+    }
+  }
+
+  // An amplifier starts to transmit only once it's warm.
+  claim every method {
+    @amplifiers.size == old @amplifiers.size and every station, amplifier in @amplifiers {
+      if amplifier is :transmitting { (old @amplifiers)[station].is_warm() }
+    }
+  }
+
 // No power passed through a switch that has turned, and none was put on in the same change.
 spec fn turns_only_cold(was: Payload, now: Payload) -> Bool {
   now.input.size == was.input.size and every station in 0..was.input.size {
@@ -83,6 +99,75 @@ spec fn output_passes(payload: Payload, station: Int) -> Bool {
     amplifier is :transmitting
       and any hop in hops_from(payload.output, source, :amplifier) { hop.station == station }
   }
+}
+
+// The steps that have to be accepted. It's all of those that are safe and would change something.
+pub spec fn Payload.allows(self, step: Step) -> Bool {
+  match step {
+    :mute(channel) => @drives.get(channel) is some(:on)
+    :unmute(channel) => @drives.get(channel) is some(:muted)
+    :warm(station) => @amplifiers.get(station) is some(:off)
+    :transmit(station) =>
+      @amplifiers.get(station) is some(:standby) and reaches_load(@output, station)
+    :standby(station) => @amplifiers.get(station) is some(:transmitting)
+    :off(station) => @amplifiers.get(station) is some(:standby | :transmitting)
+    :turn(switch, position) => switch.station < @size()
+      and not @jammed.has(switch)
+      and @position(switch) != position
+      and not @carries_power(switch)
+    :fail_amplifier(station) => @amplifiers.get(station) is some(:off | :standby | :transmitting)
+    :repair(station) => @amplifiers.get(station) is some(:failed)
+    :jam(switch) => switch.station < @size() and not @jammed.has(switch)
+    :unjam(switch) => switch.station < @size() and @jammed.has(switch)
+  }
+}
+
+pub spec fn Payload.carries_power(self, switch: Switch) -> Bool {
+  match switch.side {
+    :input => drive_passes(self, switch.station)
+    :output => output_passes(self, switch.station)
+  }
+}
+
+// A step changes the one unit that it names, and nothing else.
+pub spec fn does_just(step: Step, was: Payload, now: Payload) -> Bool {
+  drives = match step {
+    :mute(channel) => replaced(was.drives, channel, :muted)
+    :unmute(channel) => replaced(was.drives, channel, :on)
+    else => was.drives[..]
+  }
+
+  amplifiers = match step {
+    :warm(station) | :standby(station) => replaced(was.amplifiers, station, :standby)
+    :transmit(station) => replaced(was.amplifiers, station, :transmitting)
+    :off(station) | :repair(station) => replaced(was.amplifiers, station, :off)
+    :fail_amplifier(station) => replaced(was.amplifiers, station, :failed)
+    else => was.amplifiers[..]
+  }
+
+  jammed = match step {
+    :jam(switch) => was.jammed + [switch]
+    :unjam(switch) => was.jammed.filter(other => other != switch)
+    else => was.jammed[..]
+  }
+
+  now.drives == drives
+    and now.amplifiers == amplifiers
+    and now.jammed == jammed
+    and now.input == turned_by(step, :input, was.input)
+    and now.output == turned_by(step, :output, was.output)
+}
+
+spec fn turned_by(step: Step, side: Side, ring: [Position]) -> [Position] {
+  if step is :turn(switch, position) and switch.side == side {
+    replaced(ring, switch.station, position)
+  } else {
+    ring
+  }
+}
+
+spec fn replaced<T: Exact>(items: [T], at: Size, item: T) -> [T] {
+  if at < items.size { items.with_item_at(at, item) } else { items }
 }
 
 // Every channel starts on its own amplifier, and the spares start cold.
@@ -124,10 +209,7 @@ pub fn Payload.powers(self, source: Size, switch: Switch) -> Bool {
 pub fn passes(hops: [Hop], station: Size) -> Bool { hops.any(hop => hop.station == station) }
 
 pub fn Payload.is_powered(self, switch: Switch) -> Bool {
-  claim result == match switch.side {
-    :input => drive_passes(self, switch.station)
-    :output => output_passes(self, switch.station)
-  }
+  claim result == @carries_power(switch)
 
   for source in 0..@size() {
     if @powers(source, switch) { return true }
@@ -150,6 +232,17 @@ pub fn Payload.load_of(self, amplifier: Size) -> Size? {
 pub fn Payload.apply(edit self, step: Step) fails Refusal {
   claim if fails { self == old self }
   claim if succeeds and step is :turn(switch, position) { @position(switch) == position }
+  claim succeeds == (old self).allows(step)
+  claim if succeeds { does_just(step, old self, self) }
+
+  // Only a warmup makes an amplifier warm, and only `unjam` frees a switch.
+  claim every station, amplifier in @amplifiers {
+    if amplifier.is_warm() {
+      (old @amplifiers)[station].is_warm() or step == :warm(station)
+    }
+  }
+
+  claim every switch in old @jammed { @jammed.has(switch) or step == :unjam(switch) }
 
   match step {
     :mute(channel) => @set_drive(channel, :muted)
@@ -241,6 +334,9 @@ fn Payload.warm_amplifier(self, station: Size) -> Amplifier fails Refusal {
 
 // Returns the payload as a step would leave it, or none if the step would be refused.
 pub fn Payload.after(self, step: Step) -> Payload? {
+  claim (result is not none) == @allows(step)
+  claim if result is some(next) { does_just(step, self, next) }
+
   var next = copy self
   next.apply(step) catch _ { return none }
   next
