@@ -41,6 +41,8 @@ pub fn path_of(payload: Payload, channel: Size) -> SignalPath {
         []
       }
 
+  claim result.loss().units == hundredths_lost(payload, channel)
+
   input = trace(payload.input, channel, :outer)
   end = input[input.size - 1]
   if end.exit is not :amplifier { return SignalPath { input, output: [] } }
@@ -67,8 +69,51 @@ pub type Condition =
   | over_budget
   | in_service
 
+// What "in service" means. A channel's signal goes through a transmitting amplifier to its own
+// antenna, and loses at most 2.00 dB.
+pub spec fn is_served(payload: Payload, channel: Int) -> Bool {
+  payload.drives.get(channel) is some(:on)
+    and amplifier_reached(payload, channel) is some(amplifier)
+    and payload.amplifiers.get(amplifier) is some(:transmitting)
+    and feeds_antenna(payload, amplifier, channel)
+    and hundredths_lost(payload, channel) <= 200
+}
+
+pub spec fn amplifier_reached(payload: Payload, channel: Int) -> Size? {
+  end = try hops_from(payload.input, channel, :outer).last()
+  if end.exit is :amplifier { end.station } else { none }
+}
+
+pub spec fn feeds_antenna(payload: Payload, amplifier: Int, channel: Int) -> Bool {
+  hops_from(payload.output, amplifier, :amplifier).last() is some(end)
+    and end.exit is :outer
+    and end.station == channel
+}
+
+// These numbers are README.md's, and not the tables above, so that a slip in either is caught.
+pub spec fn hundredths_lost(payload: Payload, channel: Int) -> Int {
+  inputs = hops_from(payload.input, channel, :outer).size
+  input_loss = 20 * inputs + 30 * (inputs - 1)
+  amplifier = amplifier_reached(payload, channel) else return input_loss
+  outputs = hops_from(payload.output, amplifier, :amplifier).size
+  input_loss + 5 * outputs + 15 * (outputs - 1)
+}
+
 pub fn condition_of(payload: Payload, channel: Size) -> Condition {
   require payload.has_channel(channel)
+  claim (result is :in_service) == is_served(payload, channel)
+
+  // The fault that's reported is really there.
+  spec reached = amplifier_reached(payload, channel)
+  claim match result {
+    :muted => payload.drives[channel] is :muted
+    :no_amplifier => reached is none
+    :amplifier_failed => reached is some(at) and payload.amplifiers.get(at) is some(:failed)
+    :amplifier_idle => reached is some(at) and payload.amplifiers.get(at) is some(:off | :standby)
+    :misrouted => reached is some(at) and not feeds_antenna(payload, at, channel)
+    :over_budget => hundredths_lost(payload, channel) > 200
+    :in_service => true
+  }
 
   if payload.drives[channel] is :muted { return :muted }
   path = path_of(payload, channel)
@@ -85,6 +130,9 @@ pub fn condition_of(payload: Payload, channel: Size) -> Condition {
 }
 
 pub fn is_in_service(payload: Payload, station: Size) -> Bool {
+  claim result == is_served(payload, station)
+  claim never panics
+
   payload.has_channel(station) and condition_of(payload, station) is :in_service
 }
 
@@ -98,4 +146,10 @@ pub fn channels_of(payload: Payload) -> List<Size> {
   }
 
   channels
+}
+
+// Two customers are never both told that one amplifier serves them.
+pub proof fn amplifiers_are_not_shared(payload: Payload, one: Size, other: Size) {
+  require is_served(payload, one), is_served(payload, other), one != other
+  claim amplifier_reached(payload, one) != amplifier_reached(payload, other)
 }

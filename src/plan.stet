@@ -1,5 +1,5 @@
 // A list of steps that has been rehearsed on a copy of the payload, and what it does to customers.
-import ./channel { channels_of, is_in_service, path_of }
+import ./channel { channels_of, is_in_service, is_served, path_of }
 import ./payload { Payload, Refusal, Step }
 
 // `states[n]` is the payload once n steps have been taken.
@@ -37,8 +37,7 @@ pub fn Plan.rerouted(self) -> List<Size> {
 pub fn Plan.interrupted(self) -> List<Size> {
   claim every channel: Size {
     result.has(channel)
-      == (is_in_service(@start(), channel)
-        and any state in @states { not is_in_service(state, channel) })
+      == (is_served(@start(), channel) and any state in @states { not is_served(state, channel) })
   }
 
   channels_of(@start()).filter(channel => {

@@ -36,6 +36,12 @@ claim every a: Position, b: Position, port: Port {
 // A signal's passage through one switch.
 pub data Hop { station: Size, entry: Port, exit: Port }
 
+// The station that's `offset` above another, for an offset of at most once around either way.
+pub spec fn around(size: Int, station: Int, offset: Int) -> Int {
+  sum = station + offset
+  if sum < 0 { sum + size } else if sum >= size { sum - size } else { sum }
+}
+
 // The hops of a signal that enters a switch, up to `limit` of them.
 spec fn walk(ring: [Position], station: Int, entry: Port, limit: Int) -> [Hop] {
   if limit <= 0 or not (0 <= station < ring.size <= 1 << 48) { return [] }
@@ -59,9 +65,23 @@ pub fn trace(ring: [Position], start: Size, port: Port) -> List<Hop> {
   claim result.size > 0
   claim every hop in result { hop.station < ring.size }
 
+  // No setting of the switches traps a signal in the ring.
+  claim result.last() is some(end) and end.exit is :outer | :amplifier
+  claim result.size <= ring.size + 1
+  claim never panics
+
   var hops = List<Hop>(), station = start, entry = port
   while hops.size <= ring.size {
     invariant every hop in hops { hop.station < ring.size }
+    invariant hops.size <= ring.size
+    invariant if hops.is_empty() {
+      station == start and entry == port
+    } else {
+      ring[start] is not :straight
+        and entry is :above | :below
+        and station
+          == around(ring.size, start, if entry is :below { hops.size } else { -hops.size })
+    }
 
     exit = exit_port(ring[station], entry)
     hops.push(Hop { station, entry, exit })
