@@ -3,7 +3,7 @@
 // for twice.
 import ./order { Order, plan_for }
 import ./payload { Payload }
-import ./plan { Plan }
+import ./plan { Plan, Warmup }
 
 const max_remembered = 1000
 
@@ -21,7 +21,7 @@ data Ended { ticket: Ticket, progress: Progress }
 
 pub type Controller {
   pub readonly payload: Payload,
-  pub readonly warmup: Duration,
+  pub readonly warmup: Warmup,
   pub readonly run: Run? = none,
   armed: List<Armed> = [],
   next_ticket: Ticket,
@@ -41,6 +41,8 @@ pub type Controller {
   // Only a running plan changes the payload.
   claim every method except [advance] { @payload == old @payload }
 
+  claim every method { @warmup == old @warmup }
+
   // A ticket always stands for the same plan, and once it's no longer armed it never is again.
   claim every armed in @armed { armed.ticket < @next_ticket }
   claim every method {
@@ -48,7 +50,7 @@ pub type Controller {
       and every armed in @armed { (old @armed).has(armed) or armed.ticket >= old @next_ticket }
   }
 
-pub fn Controller.new(payload: Payload, warmup: Duration, first_ticket: Ticket) -> Controller {
+pub fn Controller.new(payload: Payload, warmup: Warmup, first_ticket: Ticket) -> Controller {
   Controller { payload, warmup, next_ticket: first_ticket }
 }
 
@@ -106,12 +108,33 @@ pub fn Controller.advance(edit self, now: MonotonicTime) {
     }
   }
 
+  // Each step takes effect at the time that its preview gave, neither sooner nor later.
+  claim if old @run is some(was) {
+    times = was.plan.schedule(@warmup)
+    taken = @run?.taken else times.size
+    (every at in was.taken..taken { times[at] <= now - was.began })
+      and (@run is none or (taken < times.size and times[taken] > now - was.began))
+  }
+
+  // A cold amplifier can't be ready to transmit until a whole warmup after the execute.
+  claim every station, amplifier in @payload.amplifiers {
+    if amplifier.is_warm() and not was_warm(old @payload, station) {
+      old @run is some(was) and now - was.began >= @warmup
+    }
+  }
+
+  claim never panics
+
   run = copy @run else return
   times = run.plan.schedule(@warmup)
   var taken = run.taken, payload = copy @payload
   while taken < times.size and times[taken] <= now - run.began {
     // The real payload follows the rehearsal, state by state.
     invariant run.taken <= taken <= times.size and payload == run.plan.states[taken]
+    invariant every at in run.taken..taken { times[at] <= now - run.began }
+    invariant every station, amplifier in payload.amplifiers {
+      if amplifier.is_warm() and not was_warm(@payload, station) { now - run.began >= @warmup }
+    }
 
     payload = payload.after(run.plan.steps[taken]) else panic("the step passed its rehearsal")
     taken += 1
@@ -124,6 +147,10 @@ pub fn Controller.advance(edit self, now: MonotonicTime) {
     @run = none
     remember(edit @ended, Ended { ticket: run.ticket, progress: :done })
   }
+}
+
+spec fn was_warm(payload: Payload, station: Int) -> Bool {
+  payload.amplifiers.get(station) is some(amplifier) and amplifier.is_warm()
 }
 
 // What has become of a ticket that was executed or canceled.

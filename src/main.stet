@@ -13,14 +13,13 @@ import tasks
 import ./controller { Controller, Ticket }
 import ./layout { Layout, default_layout, layout_help }
 import ./payload { Payload }
+import ./plan { Warmup }
 import ./protocol
 
 const host: Host = "127.0.0.1"
 const max_request_size = 256
 
 shared port Satellite = SharedState<Controller>
-
-type Warmup = Duration where it >= 0s
 
 data Options is cli.Cli {
   port: net.Port,               // where to listen, on this machine

@@ -2,6 +2,8 @@
 import ./channel { channels_of, is_in_service, is_served, path_of }
 import ./payload { Payload, Refusal, Step }
 
+pub type Warmup = Duration where it >= 0s
+
 // `states[n]` is the payload once n steps have been taken.
 pub type Plan { pub readonly steps: List<Step>, pub readonly states: List<Payload> }
   claim @states.size == @steps.size + 1
@@ -45,33 +47,67 @@ pub fn Plan.interrupted(self) -> List<Size> {
   })
 }
 
+// How long a step takes, in README.md's numbers.
+pub spec fn time_for(steps: [Step], at: Int, warmup: Warmup) -> Duration {
+  step = steps.get(at) else return 0s
+  if step is :warm(_) {
+    if steps.get(at - 1) is some(:warm(_)) { 0s } else { warmup }
+  } else if step is :turn(_, _) {
+    0.5s
+  } else if step is :fail_amplifier(_) | :repair(_) | :jam(_) | :unjam(_) {
+    0s
+  } else {
+    0.1s
+  }
+}
+
 // When each step takes effect, counted from the plan's start.
-pub fn Plan.schedule(self, warmup: Duration) -> List<Duration> {
+pub fn Plan.schedule(self, warmup: Warmup) -> List<Duration> {
   claim result.size == @steps.size
+  claim every at, time in result {
+    time == (result.get(at - 1) else 0s) + time_for(@steps, at, warmup)
+  }
+
+  // No amplifier is warm sooner than a whole warmup after the start.
+  claim every at, time in result {
+    if @steps[at] is :warm(_) { time >= warmup }
+  }
 
   var times = List<Duration>(), time = 0s
-  for at, step in @steps {
-    time += match step {
-      // Amplifiers that are listed together warm up together.
-      :warm(_) => if at > 0 and @steps[at - 1] is :warm(_) { 0s } else { warmup }
-      :turn(_, _) => 500ms
-      :mute(_) | :unmute(_) | :transmit(_) | :standby(_) | :off(_) => 100ms
-      :fail_amplifier(_) | :repair(_) | :jam(_) | :unjam(_) => 0s
-    }
-
+  for at in 0..@steps.size {
+    time += @duration(at, warmup)
     times.push(time)
   }
 
   times
 }
 
+fn Plan.duration(self, at: Size, warmup: Warmup) -> Duration {
+  match @steps[at] {
+    // Amplifiers that are listed together warm up together.
+    :warm(_) => if at > 0 and @steps[at - 1] is :warm(_) { 0s } else { warmup }
+    :turn(_, _) => 500ms
+    :mute(_) | :unmute(_) | :transmit(_) | :standby(_) | :off(_) => 100ms
+    :fail_amplifier(_) | :repair(_) | :jam(_) | :unjam(_) => 0s
+  }
+}
+
+// The time that a channel spends out of service, while the plan's first `count` steps are taken.
+pub spec fn Plan.time_out(self, channel: Size, warmup: Warmup, count: Int) -> Duration {
+  state = @states.get(count - 1) else return 0s
+  earlier = @time_out(channel, warmup, count - 1)
+  if is_served(state, channel) { earlier } else { earlier + time_for(@steps, count - 1, warmup) }
+}
+
 // How long an interrupted channel is out of service. Returns none if the plan leaves it out.
-pub fn Plan.outage(self, channel: Size, warmup: Duration) -> Duration? {
+pub fn Plan.outage(self, channel: Size, warmup: Warmup) -> Duration? {
+  claim (result is not none) == is_served(@end(), channel)
+  claim if result is some(outage) { outage == @time_out(channel, warmup, @steps.size) }
+
   if not is_in_service(@end(), channel) { return none }
-  times = @schedule(warmup)
   var outage = 0s
-  for at in 1..times.size {
-    if not is_in_service(@states[at], channel) { outage += times[at] - times[at - 1] }
+  for at in 0..@steps.size {
+    if not is_in_service(@states[at], channel) { outage += @duration(at, warmup) }
   }
 
   outage

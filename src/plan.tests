@@ -23,6 +23,11 @@ test "a move to a spare reroutes and interrupts just that channel" {
   expect plan.outage(1, 60s) == 1.3s
 }
 
+test "an outage is right even after a warmup that fills the clock" {
+  plan = plan_of(payload_of("c."), [:warm(1), :mute(0), :unmute(0)])
+  expect plan.outage(0, Duration.from_seconds(Int.max_value())) == 0.1s
+}
+
 test "a channel can be interrupted without being rerouted" {
   plan = plan_of(payload_of("cc."), [each(Step.mute(0), Step.off(0), Step.fail_amplifier(0))])
   expect plan.rerouted() == [] and plan.interrupted() == [0]

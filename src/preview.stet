@@ -3,10 +3,10 @@ import ./channel { channels_of, is_in_service }
 import ./layout { Layout }
 import ./notation { seconds, step_text }
 import ./payload { Payload }
-import ./plan { Plan }
+import ./plan { Plan, Warmup }
 import ./telemetry { channel_and_customer, channel_state }
 
-pub fn preview_lines(layout: Layout, plan: Plan, warmup: Duration) -> List<Text> {
+pub fn preview_lines(layout: Layout, plan: Plan, warmup: Warmup) -> List<Text> {
   start = plan.start()
   end = plan.end()
   var lines: List<Text> = ["service {served(start)} -> {served(end)} of {channels_of(start).size}"]
