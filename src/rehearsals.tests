@@ -1,44 +1,15 @@
 // Rehearses random failures, and compares each recovery and its preview with the plain model.
 import random
-import ./helpers { input, output, payload_of }
 import ./layout { Layout }
+import ./mishaps { fail_one, meddle, random_payload }
 import ./model { Score, best_score, is_harmful, model_path, model_serves }
-import ./payload { Payload, Step }
+import ./payload { Payload }
 import ./plan { Plan }
 import ./preview { preview_lines }
 import ./recovery { plan_recovery }
-import ./ring { Position }
 
 fn stations_where(payload: Payload, test: fn(Int) -> Bool) -> List<Int> {
   List.filled_by(payload.size(), station => Int(station)).filter(station => test(station))
-}
-
-fn random_payload(edit rng: random.Rng, size: Size) -> Payload {
-  payload_of(List.filled_by(size, _ => if rng.below(3) == 0 { "." } else { "c" }).join(""))
-}
-
-// Tries what an operator might do by hand, wisely or not.
-fn meddle(edit rng: random.Rng, edit payload: Payload) {
-  station = rng.below(payload.size())
-  switch = if rng.below(2) == 0 { input(station) } else { output(station) }
-  turn = Step.turn(switch, Position.all[rng.below(3)])
-  choices: List<List<Step>> = [
-    [turn],
-    [:mute(station), turn, :unmute(station)],
-    [:standby(station), turn, :transmit(station)],
-    [:warm(station), :transmit(station)],
-    [:mute(station)],
-    [:unmute(station)],
-    [:off(station)],
-    [:repair(station)],
-    [:jam(switch)],
-    [:unjam(switch)],
-  ]
-  for step in choices[rng.below(choices.size)] {
-    next = payload.after(step) else continue
-    expect not is_harmful(payload, next)
-    payload = next
-  }
 }
 
 // The channels that a preview's lines of one kind name.
@@ -96,10 +67,6 @@ fn lost_in(payload: Payload, only: Size?) -> List<Int> {
       and not model_serves(payload, channel)
       and (only is none or only == channel)
   })
-}
-
-fn fail_one(edit rng: random.Rng, edit payload: Payload) {
-  if payload.after(:fail_amplifier(rng.below(payload.size()))) is some(next) { payload = next }
 }
 
 test "on a small ring in any state, no setting of the switches beats a recovery" {

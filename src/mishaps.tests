@@ -1,0 +1,38 @@
+// Puts payloads in random states.
+import random
+import ./helpers { input, output, payload_of }
+import ./model { is_harmful }
+import ./payload { Payload, Step }
+import ./ring { Position }
+
+pub fn random_payload(edit rng: random.Rng, size: Size) -> Payload {
+  payload_of(List.filled_by(size, _ => if rng.below(3) == 0 { "." } else { "c" }).join(""))
+}
+
+// Tries what an operator might do by hand, wisely or not.
+pub fn meddle(edit rng: random.Rng, edit payload: Payload) {
+  station = rng.below(payload.size())
+  switch = if rng.below(2) == 0 { input(station) } else { output(station) }
+  turn = Step.turn(switch, Position.all[rng.below(3)])
+  choices: List<List<Step>> = [
+    [turn],
+    [:mute(station), turn, :unmute(station)],
+    [:standby(station), turn, :transmit(station)],
+    [:warm(station), :transmit(station)],
+    [:mute(station)],
+    [:unmute(station)],
+    [:off(station)],
+    [:repair(station)],
+    [:jam(switch)],
+    [:unjam(switch)],
+  ]
+  for step in choices[rng.below(choices.size)] {
+    next = payload.after(step) else continue
+    expect not is_harmful(payload, next)
+    payload = next
+  }
+}
+
+pub fn fail_one(edit rng: random.Rng, edit payload: Payload) {
+  if payload.after(:fail_amplifier(rng.below(payload.size()))) is some(next) { payload = next }
+}

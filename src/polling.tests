@@ -1,0 +1,99 @@
+// Holds a preview to its word, as an operator could: by executing it and polling the telemetry.
+import random
+import ./controller { Controller }
+import ./layout { Layout }
+import ./mishaps { fail_one, meddle, random_payload }
+import ./protocol { answer }
+
+// Every step takes a whole number of these.
+const tick = 100ms
+
+type Operator { layout: Layout, controller: Controller, now: MonotonicTime }
+
+// The reply's lines, each as its words.
+fn Operator.ask(edit self, request: Str) -> List<List<Text>> {
+  reply = answer(@layout, edit @controller, "1 {request}", @now) else panic("no reply")
+  reply.lines().map(line => line.words().map(word => "{word}"))
+}
+
+// What the telemetry shows of one channel.
+data Sighting { channel: Text, is_served: Bool, switches: List<List<Text>> }
+
+fn Operator.look(edit self) -> List<Sighting> {
+  var sightings = List<Sighting>()
+  for line in @ask("status")[1..] {
+    switches = @ask("trace {line[0]}").filter(words => words.has("->"))
+    sightings.push(Sighting { channel: line[0], is_served: line[4] == "in-service", switches })
+  }
+
+  sightings
+}
+
+fn ticks_as_text(ticks: Int) -> Text { "{ticks / 10}.{ticks % 10}s" }
+
+// Returns how many outages it timed.
+fn Operator.check_order(edit self, order: Str) -> Int {
+  first = @look()
+  preview = @ask("arm {order}")
+  expect @look() == first
+  if preview[0][0] == "error" { return 0 }
+
+  // There's a look for each tick, from the execute until the plan is done.
+  var looks = List<List<Sighting>>()
+  while @ask("execute {preview[0][3]}")[0][2] == "running" {
+    looks.push(@look())
+    @now += tick
+  }
+
+  last = @look()
+  var rerouted = List<Text>(), interrupted = List<(Text, Text)>()
+  for at, was in first {
+    seen = looks.map(look => look[at]) + [last[at]]
+    if seen.any(now => now.switches != was.switches) { rerouted.push(was.channel) }
+    ticks_out = seen.count(now => not now.is_served)
+    if was.is_served and ticks_out > 0 {
+      outage = if last[at].is_served { ticks_as_text(ticks_out) } else { "indefinitely" }
+      interrupted.push((was.channel, outage))
+    }
+  }
+
+  expect preview[1].join(" ")
+    == "service {first.count(it => it.is_served)} -> {last.count(it => it.is_served)} of {last.size}"
+  expect preview.filter(line => line[0] == "reroute").map(line => line[1]) == rerouted
+  expect preview.filter(line => line[0] == "interrupt").map(line => (line[1], line[3]))
+    == interrupted
+  expect preview[preview.size - 1][1] == ticks_as_text(looks.size)
+  interrupted.count(((_, outage)) => outage != "indefinitely")
+}
+
+test "the telemetry shows just the reroutes, the outages and the length that were previewed" {
+  set_time_limit(120s)
+  var rng = random.new(3), outages = 0
+  for _ in 0..150 {
+    var payload = random_payload(edit rng, 2 + rng.below(14))
+    for _ in 0..rng.below(payload.size()) { meddle(edit rng, edit payload) }
+    for _ in 0..=rng.below(3) { fail_one(edit rng, edit payload) }
+
+    customers = payload.drives.map(drive => if drive is :no_channel { "spare" } else { "Ann" })
+    var operator = Operator {
+      layout: Layout.parse(customers.join(",")) else panic("a bad layout"),
+      controller: Controller(payload, tick * rng.below(4), 100),
+      now: MonotonicTime.distant_past(),
+    }
+
+    for _ in 0..3 {
+      outages += operator.check_order("recover")
+      station = 1 + rng.below(payload.size())
+      for order in [
+        "mute C{station}",
+        "turn I{station} up",
+        "unmute C{station}",
+        "fail A{station}",
+      ] {
+        _ = operator.check_order(order)
+      }
+    }
+  }
+
+  expect outages >= 50
+}
