@@ -1,6 +1,6 @@
 // A slow, plain model of the payload, written from README.md. It reads a Payload's fields, and
 // calls none of the program's code.
-import ./payload { Payload }
+import ./payload { Payload, Side, Switch }
 import ./ring { Position }
 
 // A switch's ports are numbered 0 (outer), 1 (above), 2 (amplifier) and 3 (below).
@@ -12,6 +12,17 @@ fn joined_pairs(position: Position) -> [(Int, Int); 2] {
   }
 }
 
+fn exit_from(position: Position, port: Int) -> Int {
+  for (a, b) in joined_pairs(position) {
+    if a == port { return b } else if b == port { return a }
+  }
+
+  panic("every port is joined to another")
+}
+
+// The station that a link leads to, from port 1 or 3.
+fn beyond(size: Int, station: Int, exit: Int) -> Int { (station + 2 - exit + size) % size }
+
 // The switches that a signal passes, and the port by which it leaves the last.
 pub data Walk { stations: List<Int> = [], end_port: Int = 0 }
 
@@ -19,13 +30,9 @@ fn walk(ring: [Position], start: Int, start_port: Int) -> Walk {
   var stations = List<Int>(), station = start, port = start_port
   loop {
     stations.push(station)
-    var exit = -1
-    for (a, b) in joined_pairs(ring[station]) {
-      if a == port { exit = b } else if b == port { exit = a }
-    }
-
+    exit = exit_from(ring[station], port)
     if exit % 2 == 0 { return Walk { stations, end_port: exit } }
-    station = (station + 2 - exit + ring.size) % ring.size
+    station = beyond(ring.size, station, exit)
     port = 4 - exit
   }
 }
@@ -42,13 +49,17 @@ pub fn model_path(input: [Position], output: [Position], channel: Int) -> ModelP
   }
 }
 
+// The loss of a path that goes through an amplifier.
+pub fn ModelPath.hundredths(self) -> Int {
+  50 * @input.stations.size - 30 + 20 * @output.stations.size - 15
+}
+
 // Whether the path would serve its channel if its amplifier were transmitting.
 fn ModelPath.is_usable(self, payload: Payload, channel: Int) -> Bool {
-  hundredths = 50 * @input.stations.size - 30 + 20 * @output.stations.size - 15
   @input.end_port == 2
     and @output.end_port == 0
     and @output.end() == channel
-    and hundredths <= 200
+    and @hundredths() <= 200
     and payload.amplifiers[@input.end()] is not :failed
 }
 
@@ -90,7 +101,67 @@ fn all_settings(ring: [Position], jammed: [Int]) -> List<List<Position>> {
   settings
 }
 
-pub data Score { restored: Int, disturbed: Int }
+// A ring in which some switches are yet to be set.
+type Partial = List<Position?>
+
+// Every way to set the open switches that a signal meets, as it goes on from a port.
+fn ways_on(ring: Partial, station: Int, port: Int) -> List<Partial> {
+  Position.all.filter(it => ring[station] is none or ring[station] == it).flat_map(position => {
+    var next = copy ring
+    next[station] = position
+    exit = exit_from(position, port)
+    if exit % 2 == 0 { [next] } else { ways_on(next, beyond(ring.size, station, exit), 4 - exit) }
+  })
+}
+
+// Returns none if the two disagree about a switch.
+fn merged(one: Partial, other: Partial) -> Partial? {
+  for station, position in one {
+    if position is not none and other[station] is not none and position != other[station] {
+      return none
+    }
+  }
+
+  List.filled_by(one.size, station => one[station] else other[station])
+}
+
+// The open switches stay where they are.
+fn completed(ring: Partial, start: [Position]) -> List<Position> {
+  List.filled_by(ring.size, station => ring[station] else start[station])
+}
+
+fn only_jammed(payload: Payload, side: Side, ring: [Position]) -> Partial {
+  List.filled_by(ring.size, station => {
+    if payload.jammed.has(Switch { side, station }) { some(ring[station]) } else { none }
+  })
+}
+
+// Every way to set the switches on a channel's path so that it's usable.
+fn ways_to_serve(payload: Payload, channel: Int) -> List<(Partial, Partial)> {
+  var ways = List<(Partial, Partial)>()
+  for input in ways_on(only_jammed(payload, :input, payload.input), channel, 0) {
+    inputs = completed(input, payload.input)
+    amplifier = walk(inputs, channel, 0).end()
+    for output in ways_on(only_jammed(payload, :output, payload.output), amplifier, 2) {
+      path = model_path(inputs, completed(output, payload.output), channel)
+      if path.is_usable(payload, channel) { ways.push((input, output)) }
+    }
+  }
+
+  ways
+}
+
+// What NOTES.md compares recoveries by, in its order. The least is the best.
+pub data Score { still_lost: Int, disturbed: Int, cold_amplifiers: Int, turns: Int, loss: Int }
+
+Score is Ordered
+
+pub fn working_paths(payload: Payload) -> List<(Int, ModelPath)> {
+  List
+    .filled_by(payload.drives.size, station => Int(station))
+    .filter(channel => model_serves(payload, channel))
+    .map(channel => (channel, model_path(payload.input, payload.output, channel)))
+}
 
 // Returns none if the setting drops a working channel.
 fn score(
@@ -100,27 +171,37 @@ fn score(
   input: [Position],
   output: [Position],
 ) -> Score? {
-  var disturbed = 0
+  var paths = List<ModelPath>(), disturbed = 0, turns = 0
   for (channel, was) in working {
     path = model_path(input, output, channel)
     if not path.is_usable(payload, channel) { return none }
     if path != was { disturbed += 1 }
+    paths.push(path)
   }
 
-  restored = lost.count(channel => model_path(input, output, channel).is_usable(payload, channel))
-  Score { restored, disturbed }
+  for channel in lost {
+    path = model_path(input, output, channel)
+    if path.is_usable(payload, channel) { paths.push(path) }
+  }
+
+  for station in 0..input.size {
+    if input[station] != payload.input[station] { turns += 1 }
+    if output[station] != payload.output[station] { turns += 1 }
+  }
+
+  Score {
+    still_lost: working.size + lost.size - paths.size,
+    disturbed,
+    cold_amplifiers: paths.count(path => payload.amplifiers[path.input.end()] is :off),
+    turns,
+    loss: paths.sum(path => path.hundredths()),
+  }
 }
 
 // The best that any setting of the switches does for the lost channels. With `is_mirrored`, it
 // tries only those in which the two rings are set alike, which lets it handle a larger payload.
 pub fn best_score(payload: Payload, lost: [Int], is_mirrored: Bool) -> Score {
-  var working = List<(Int, ModelPath)>()
-  for channel in 0..payload.drives.size {
-    if model_serves(payload, channel) {
-      working.push((channel, model_path(payload.input, payload.output, channel)))
-    }
-  }
-
+  working = working_paths(payload)
   jammed_inputs = payload.jammed.filter(it => it.side is :input).map(it => Int(it.station))
   jammed_outputs = payload.jammed.filter(it => it.side is :output).map(it => Int(it.station))
   outputs = all_settings(payload.output, jammed_outputs)
@@ -133,5 +214,33 @@ pub fn best_score(payload: Payload, lost: [Int], is_mirrored: Bool) -> Score {
     }
   }
 
-  scores.min_by(it => (-it.restored, it.disturbed)) else panic("the switches can stay as they are")
+  scores.min() else panic("the switches can stay as they are")
+}
+
+// The same as `best_score`, but it turns only switches that a served channel passes, since turning
+// any other gains nothing. It tries every combination of the channels' paths.
+pub fn best_score_by_paths(payload: Payload, lost: [Int]) -> Score {
+  working = working_paths(payload)
+  open: Partial = List.filled(payload.input.size, none)
+  var settings: List<(Partial, Partial)> = [(open, open)]
+  for channel in 0..payload.drives.size {
+    if not lost.has(channel) and not model_serves(payload, channel) { continue }
+    var ways = ways_to_serve(payload, channel)
+    if lost.has(channel) { ways.push((open, open)) }
+    settings = settings.flat_map(((input, output)) => {
+      ways.filter_map(way => (try merged(input, way.0), try merged(output, way.1)))
+    })
+  }
+
+  scores = settings.filter_map(((input, output)) => {
+    score(
+      payload,
+      lost,
+      working,
+      completed(input, payload.input),
+      completed(output, payload.output),
+    )
+  })
+
+  scores.min() else panic("the switches can stay as they are")
 }

@@ -1,8 +1,10 @@
 // Rehearses random failures, and compares each recovery and its preview with the plain model.
 import random
-import ./layout { Layout }
+import ./layout { Layout, default_layout }
 import ./mishaps { fail_one, meddle, random_payload }
-import ./model { Score, best_score, is_harmful, model_path, model_serves }
+import ./model {
+  Score, best_score, best_score_by_paths, is_harmful, model_path, model_serves, working_paths,
+}
 import ./payload { Payload }
 import ./plan { Plan }
 import ./preview { preview_lines }
@@ -52,12 +54,18 @@ fn check_plan(plan: Plan) {
 
 // Recovers if it can, and returns how well that went.
 fn recover(edit payload: Payload, only: Size?, lost: [Int]) -> Score {
-  plan = plan_recovery(payload, only) catch _ { return Score { restored: 0, disturbed: 0 } }
+  plan = plan_recovery(payload, only) catch _ { Plan(payload) }
   check_plan(plan)
   payload = plan.end()
+  served = working_paths(payload)
+    .filter(((channel, _)) => { lost.has(channel) or model_serves(plan.start(), channel) })
+
   Score {
-    restored: lost.count(channel => model_serves(payload, channel)),
+    still_lost: lost.count(channel => not model_serves(payload, channel)),
     disturbed: plan.interrupted().size,
+    cold_amplifiers: plan.steps.count(step => step is :warm(_)),
+    turns: plan.steps.count(step => step is :turn(_, _)),
+    loss: served.sum(((_, path)) => path.hundredths()),
   }
 }
 
@@ -80,6 +88,7 @@ test "on a small ring in any state, no setting of the switches beats a recovery"
       only: Size? = if rng.below(4) == 0 { rng.below(payload.size()) } else { none }
       lost = lost_in(payload, only)
       best = best_score(payload, lost, is_mirrored: false)
+      expect best_score_by_paths(payload, lost) == best
       expect recover(edit payload, only, lost) == best
       if best.disturbed > 0 { shuffles += 1 }
     }
@@ -105,6 +114,50 @@ test "on a ring too large for a route to go around, no setting beats a recovery"
   expect shuffles >= 10
 }
 
+fn default_payload() -> Payload {
+  Payload(Layout.parse(default_layout) else panic("a bad layout"))
+}
+
+test "on the default ring, nothing beats the recovery from any three failures or fewer" {
+  set_time_limit(120s)
+  for third in 0..15 {
+    for second in 0..=third {
+      for first in 0..=second {
+        var payload = default_payload()
+        for station in Set.of([first, second, third]) { payload.apply(:fail_amplifier(station)) }
+        lost = lost_in(payload, none)
+        best = best_score_by_paths(payload, lost)
+        expect recover(edit payload, none, lost) == best
+      }
+    }
+  }
+}
+
+test "on 6 to 16 stations, with jammed and unalike switches, nothing beats a recovery" {
+  set_time_limit(120s)
+  var rng = random.new(4), awkward_shuffles = 0
+  for round in 0..400 {
+    var payload = if round % 2 == 0 {
+      default_payload()
+    } else {
+      random_payload(edit rng, 6 + rng.below(11))
+    }
+
+    for _ in 0..3 {
+      for _ in 0..rng.below(12) { meddle(edit rng, edit payload) }
+      for _ in 0..=rng.below(2) { fail_one(edit rng, edit payload) }
+      is_awkward = not payload.jammed.is_empty() and payload.input != payload.output
+      only: Size? = if rng.below(4) == 0 { rng.below(payload.size()) } else { none }
+      lost = lost_in(payload, only)
+      best = best_score_by_paths(payload, lost)
+      expect recover(edit payload, only, lost) == best
+      if is_awkward and best.disturbed > 0 { awkward_shuffles += 1 }
+    }
+  }
+
+  expect awkward_shuffles >= 30
+}
+
 test "on a ring of any size, a recovery is safe, matches its preview and leaves nothing undone" (
   seed: u32,
 ) {
@@ -114,6 +167,7 @@ test "on a ring of any size, a recovery is safe, matches its preview and leaves 
     for _ in 0..rng.below(payload.size()) { meddle(edit rng, edit payload) }
     for _ in 0..=rng.below(3) { fail_one(edit rng, edit payload) }
     _ = recover(edit payload, none, lost_in(payload, none))
-    expect recover(edit payload, none, lost_in(payload, none)).restored == 0
+    lost = lost_in(payload, none)
+    expect recover(edit payload, none, lost).still_lost == lost.size
   }
 }
