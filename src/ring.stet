@@ -3,6 +3,7 @@
 // The ring has one switch at each station. Its `above` port is cabled to the `below` port of the
 // next station, and the last station's to the first's. A signal enters or leaves the ring by a
 // switch's `amplifier` port, or by its `outer` one, which faces a channel's receiver or antenna.
+part proofs/ring
 
 pub type Port = outer | amplifier | above | below
 
@@ -101,34 +102,19 @@ pub fn trace(ring: [Position], start: Size, port: Port) -> List<Hop> {
   panic("a signal that comes back to its first switch leaves the ring there")
 }
 
-// Turning a switch leaves alone every signal that doesn't pass through it.
-pub proof fn turn_is_local(was: [Position], now: [Position], turned: Int, start: Int, port: Port) {
-  require now.size == was.size
-  require every station in 0..was.size { station == turned or now[station] == was[station] }
-  require every hop in hops_from(was, start, port) { hop.station != turned }
-  claim hops_from(now, start, port) == hops_from(was, start, port)
-
-  walk_is_local(was, now, turned, start, port, was.size + 1)
+// A leg joins one station's outer port to the amplifier that's `links` stations away. This is the
+// station that's so many links along it.
+pub spec fn along(size: Int, start: Int, direction: Position, links: Int) -> Int {
+  around(size, start, if direction is :down { -links } else { links })
 }
 
-proof fn walk_is_local(
-  was: [Position],
-  now: [Position],
-  turned: Int,
-  station: Int,
-  entry: Port,
-  limit: Int,
-) {
-  require now.size == was.size
-  require every other in 0..was.size { other == turned or now[other] == was[other] }
-  claim if (every hop in walk(was, station, entry, limit) { hop.station != turned }) {
-    walk(now, station, entry, limit) == walk(was, station, entry, limit)
-  }
-
-  if limit > 0 {
-    next = if station == was.size - 1 { 0 } else { station + 1 }
-    previous = if station == 0 { was.size - 1 } else { station - 1 }
-    walk_is_local(was, now, turned, next, :below, limit - 1)
-    walk_is_local(was, now, turned, previous, :above, limit - 1)
-  }
+// The switches at both ends of a leg are turned its way, and those between them are straight.
+pub spec fn has_leg(ring: [Position], start: Int, direction: Position, links: Int) -> Bool {
+  0 <= start < ring.size <= 1 << 48
+    and 0 <= links <= ring.size
+    and (direction is :straight) == (links == 0)
+    and every link in 0..=links {
+      ring.get(along(ring.size, start, direction, link))
+        == if link == 0 or link == links { direction } else { :straight }
+    }
 }
