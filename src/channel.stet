@@ -90,6 +90,16 @@ pub spec fn feeds_antenna(payload: Payload, amplifier: Int, channel: Int) -> Boo
     and end.station == channel
 }
 
+pub spec fn is_on_path(payload: Payload, channel: Int, switch: Switch) -> Bool {
+  match switch.side {
+    :input => any hop in hops_from(payload.input, channel, :outer) { hop.station == switch.station }
+    :output => amplifier_reached(payload, channel) is some(amplifier)
+      and any hop in hops_from(payload.output, amplifier, :amplifier) {
+        hop.station == switch.station
+      }
+  }
+}
+
 // These numbers are README.md's, and not the tables above, so that a slip in either is caught.
 pub spec fn hundredths_lost(payload: Payload, channel: Int) -> Int {
   inputs = hops_from(payload.input, channel, :outer).size

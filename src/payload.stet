@@ -3,7 +3,7 @@
 // Each station has an amplifier between two switches. The input ring brings it a channel's signal,
 // and the output ring takes its power to an antenna. At a spare's station, the outer ports have a
 // termination and a dummy load instead. A channel is known by the station where it enters.
-import ./layout { Layout }
+import ./layout { Layout, max_stations }
 import ./ring { Hop, Position, hops_from, trace }
 
 pub type Side = input | output
@@ -48,6 +48,7 @@ pub type Payload {
   pub readonly jammed: List<Switch>,
 }
   claim @drives.size == @amplifiers.size == @input.size == @output.size
+  claim @drives.size <= max_stations
 
   // An amplifier can't transmit unless its output reaches an antenna or a dummy load.
   claim every station, amplifier in @amplifiers {
@@ -59,9 +60,7 @@ pub type Payload {
 
   // A jammed switch never turns.
   claim every method {
-    every switch in old @jammed {
-      if switch.station < @size() { @position(switch) == (old self).position(switch) }
-    }
+    every switch in old @jammed { @position_of(switch) == (old self).position_of(switch) }
   }
 
   // An amplifier starts to transmit only once it's warm.
@@ -195,6 +194,24 @@ pub fn Payload.position(self, switch: Switch) -> Position {
     :input => @input[switch.station]
     :output => @output[switch.station]
   }
+}
+
+pub spec fn Payload.ring(self, side: Side) -> [Position] {
+  if side is :input { @input[..] } else { @output[..] }
+}
+
+// None if there's no such switch.
+pub spec fn Payload.position_of(self, switch: Switch) -> Position? {
+  @ring(switch.side).get(switch.station)
+}
+
+// A rival is any state that an operator could hope to reach without clearing a fault.
+pub spec fn Payload.has_rival(self, rival: Payload) -> Bool {
+  rival.size() == @size()
+    and (every switch in @jammed { rival.position_of(switch) == @position_of(switch) })
+    and every station, amplifier in @amplifiers {
+      if amplifier is :failed { rival.amplifiers.get(station) is some(:failed) }
+    }
 }
 
 // Whether a station's channel, or for an output switch its amplifier, sends power through a switch.

@@ -33,6 +33,8 @@ fn slot(switch: Switch) -> Size { 2 * switch.station + Int(switch.side) }
 // Returns a route for each of `channels` that's in service, and for as many of the rest as it can.
 // Among the ways to do that, it picks one that moves the fewest that are in service.
 pub fn best_routes(payload: Payload, channels: [Size]) -> List<Route> {
+  proved require every channel in channels { channel < payload.size() }
+
   options = channels.map(channel => routes_for(payload, channel))
   last_uses = last_use_of_slots(payload, options)
   var best = Map<Fixed, Choices>()
