@@ -32,6 +32,7 @@ pub fn ring_loss(side: Side, switches: Int) -> Decibels {
 pub data SignalPath { input: List<Hop>, output: List<Hop> }
 
 pub fn path_of(payload: Payload, channel: Size) -> SignalPath {
+  require channel < payload.size()
   claim result.input == hops_from(payload.input, channel, :outer)
   claim result.input.last() is some(end)
     and result.output
@@ -42,6 +43,7 @@ pub fn path_of(payload: Payload, channel: Size) -> SignalPath {
       }
 
   claim result.loss().units == hundredths_lost(payload, channel)
+  claim never panics
 
   input = trace(payload.input, channel, :outer)
   end = input[input.size - 1]
@@ -98,6 +100,13 @@ pub spec fn is_on_path(payload: Payload, channel: Int, switch: Switch) -> Bool {
         hop.station == switch.station
       }
   }
+}
+
+pub spec fn keeps_path(was: Payload, now: Payload, channel: Int) -> Bool {
+  hops_from(now.input, channel, :outer) == hops_from(was.input, channel, :outer)
+    and if amplifier_reached(was, channel) is some(at) {
+      hops_from(now.output, at, :amplifier) == hops_from(was.output, at, :amplifier)
+    }
 }
 
 // These numbers are README.md's, and not the tables above, so that a slip in either is caught.
@@ -162,4 +171,30 @@ pub fn channels_of(payload: Payload) -> List<Size> {
 pub proof fn amplifiers_are_not_shared(payload: Payload, one: Size, other: Size) {
   require is_served(payload, one), is_served(payload, other), one != other
   claim amplifier_reached(payload, one) != amplifier_reached(payload, other)
+}
+
+pub proof fn path_depends_on_its_switches(was: Payload, now: Payload, channel: Int) {
+  require now.size() == was.size()
+  claim keeps_path(was, now, channel) == keeps_path(now, was, channel)
+  claim keeps_path(was, now, channel) == every switch: Switch {
+    if is_on_path(was, channel, switch) { now.position_of(switch) == was.position_of(switch) }
+  }
+
+  ring.path_depends_on_its_switches(was.input, now.input, channel, :outer)
+  prove every hop in hops_from(was.input, channel, :outer) {
+    switch = Switch { side: :input, station: hop.station }
+    is_on_path(was, channel, switch)
+      and was.position_of(switch) == was.input.get(hop.station)
+      and now.position_of(switch) == now.input.get(hop.station)
+  }
+
+  if amplifier_reached(was, channel) is some(amplifier) {
+    ring.path_depends_on_its_switches(was.output, now.output, amplifier, :amplifier)
+    prove every hop in hops_from(was.output, amplifier, :amplifier) {
+      switch = Switch { side: :output, station: hop.station }
+      is_on_path(was, channel, switch)
+        and was.position_of(switch) == was.output.get(hop.station)
+        and now.position_of(switch) == now.output.get(hop.station)
+    }
+  }
 }

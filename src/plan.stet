@@ -1,5 +1,5 @@
 // A list of steps that has been rehearsed on a copy of the payload, and what it does to customers.
-import ./channel { channels_of, is_in_service, is_served, path_of }
+import ./channel { channels_of, is_in_service, is_served, keeps_path, path_of }
 import ./payload { Payload, Refusal, Step }
 
 pub type Warmup = Duration where it >= 0s
@@ -8,6 +8,7 @@ pub type Warmup = Duration where it >= 0s
 pub type Plan { pub readonly steps: List<Step>, pub readonly states: List<Payload> }
   claim @states.size == @steps.size + 1
   claim every at, step in @steps { @states[at].after(step) == @states[at + 1] }
+  claim every state in @states { state.size() == @states[0].size() }
 
 pub fn Plan.new(start: Payload) -> Plan { Plan { steps: [], states: [start] } }
 
@@ -29,7 +30,7 @@ pub fn Plan.add(edit self, step: Step) fails Refusal {
 pub fn Plan.rerouted(self) -> List<Size> {
   claim every channel: Size {
     result.has(channel)
-      == (@start().has_channel(channel) and path_of(@start(), channel) != path_of(@end(), channel))
+      == (@start().has_channel(channel) and not keeps_path(@start(), @end(), channel))
   }
 
   channels_of(@start()).filter(channel => path_of(@start(), channel) != path_of(@end(), channel))

@@ -2,8 +2,8 @@
 part proofs/route
 
 import ./channel {
-  Decibels, amplifier_reached, feeds_antenna, hundredths_lost, is_on_path, is_served, loss_budget,
-  ring_loss,
+  Decibels, amplifier_reached, feeds_antenna, hundredths_lost, is_on_path, is_served, keeps_path,
+  loss_budget, ring_loss,
 }
 import ./layout { max_stations }
 import ./payload { Payload, Side, Switch }

@@ -7,28 +7,41 @@ pub proof fn turn_is_local(was: [Position], now: [Position], turned: Int, start:
   require every hop in hops_from(was, start, port) { hop.station != turned }
   claim hops_from(now, start, port) == hops_from(was, start, port)
 
-  walk_is_local(was, now, turned, start, port, was.size + 1)
+  path_depends_on_its_switches(was, now, start, port)
 }
 
-proof fn walk_is_local(
+// A signal keeps its path exactly when every switch on that path keeps its position.
+pub proof fn path_depends_on_its_switches(
   was: [Position],
   now: [Position],
-  turned: Int,
+  start: Int,
+  port: Port,
+) {
+  require now.size == was.size
+  claim (hops_from(now, start, port) == hops_from(was, start, port))
+    == every hop in hops_from(was, start, port) { now.get(hop.station) == was.get(hop.station) }
+
+  walk_depends_on_its_switches(was, now, start, port, was.size + 1)
+}
+
+proof fn walk_depends_on_its_switches(
+  was: [Position],
+  now: [Position],
   station: Int,
   entry: Port,
   limit: Int,
 ) {
   require now.size == was.size
-  require every other in 0..was.size { other == turned or now[other] == was[other] }
-  claim if (every hop in walk(was, station, entry, limit) { hop.station != turned }) {
-    walk(now, station, entry, limit) == walk(was, station, entry, limit)
-  }
+  claim (walk(now, station, entry, limit) == walk(was, station, entry, limit))
+    == every hop in walk(was, station, entry, limit) {
+      now.get(hop.station) == was.get(hop.station)
+    }
 
   if limit > 0 {
     next = if station == was.size - 1 { 0 } else { station + 1 }
     previous = if station == 0 { was.size - 1 } else { station - 1 }
-    walk_is_local(was, now, turned, next, :below, limit - 1)
-    walk_is_local(was, now, turned, previous, :above, limit - 1)
+    walk_depends_on_its_switches(was, now, next, :below, limit - 1)
+    walk_depends_on_its_switches(was, now, previous, :above, limit - 1)
   }
 }
 

@@ -224,3 +224,15 @@ proof fn no_route_is_missed(
     rival_has_legs(payload, rival, channel, inputs, outputs, routes)
   }
 }
+
+// A channel that ends up on a route has kept its path just if that route was set already.
+pub proof fn route_decides_path(route: Route, was: Payload, now: Payload) {
+  require now.size() == was.size(), route.is_sound(was.size()), are_set(route.settings, now)
+  claim route.is_followed(now)
+  claim keeps_path(was, now, route.channel) == are_set(route.settings, was)
+
+  prove route.is_followed(now)
+
+  channel.path_depends_on_its_switches(now, was, route.channel)
+  prove every setting in route.settings { is_on_path(now, route.channel, setting.switch) }
+}
