@@ -158,6 +158,7 @@ pub fn is_in_service(payload: Payload, station: Size) -> Bool {
 pub fn channels_of(payload: Payload) -> List<Size> {
   claim every station in 0..payload.size() { result.has(station) == payload.has_channel(station) }
   claim every channel in result { payload.has_channel(channel) }
+  claim result.size <= payload.size()
 
   var channels = List<Size>()
   for station in 0..payload.size() {

@@ -6,10 +6,12 @@
 // The search takes the channels in order around the ring. All that the earlier choices mean for the
 // later ones is how they set the switches that a later route could use. So it keeps just the
 // cheapest choices for each way of setting those, and the loss budget keeps their number small.
-import ./channel { Decibels, is_in_service }
+part proofs/search
+
+import ./channel { Decibels, is_in_service, is_served }
 import ./payload { Payload, Switch }
 import ./ring { Position }
-import ./route { Route, routes_for }
+import ./route { Route, Setting, are_all_routes, are_set, routes_for }
 
 // Costs are compared field by field, so each field only breaks ties in those above it.
 data Cost {
@@ -30,50 +32,171 @@ data Choices { cost: Cost, picks: List<Size?> }
 
 fn slot(switch: Switch) -> Size { 2 * switch.station + Int(switch.side) }
 
+// `options` has each channel's routes.
+type Search {
+  payload: Payload,
+  channels: List<Size>,
+  options: List<List<Route>>,
+  last_uses: List<Int>,
+}
+  claim @options.size == @channels.size, @channels.size <= @payload.size()
+  claim @last_uses.size == 2 * @payload.size()
+  claim every index, routes in @options {
+    @channels.get(index) is some(channel)
+      and are_all_routes(routes, @payload, channel)
+      and every route in routes { route.channel == channel and route.is_open(@payload) }
+  }
+
+  claim every index, routes in @options { are_last_used_from(routes, @last_uses, index) }
+
+// The routes can all be set at once, and each working channel among `channels` has one.
+pub spec fn is_solution(routes: [Route], payload: Payload, channels: [Size]) -> Bool {
+  (every route in routes { route.is_open(payload) and channels.has(route.channel) })
+    and all_agree(routes)
+    and every channel in channels {
+      if is_served(payload, channel) { has_route(routes, channel) }
+    }
+}
+
+pub spec fn all_agree(routes: [Route]) -> Bool {
+  every one in routes {
+    every other in routes { one.agrees_with(other) }
+  }
+}
+
+pub spec fn has_route(routes: [Route], channel: Size) -> Bool {
+  any route in routes { route.channel == channel }
+}
+
 // Returns a route for each of `channels` that's in service, and for as many of the rest as it can.
 // Among the ways to do that, it picks one that moves the fewest that are in service.
 pub fn best_routes(payload: Payload, channels: [Size]) -> List<Route> {
+  proved require channels.size <= payload.size()
   proved require every channel in channels { channel < payload.size() }
+  claim is_solution(result, payload, channels)
 
-  options = channels.map(channel => routes_for(payload, channel))
-  last_uses = last_use_of_slots(payload, options)
+  search = Search(payload, channels)
   var best = Map<Fixed, Choices>()
-  best[List.filled(last_uses.size, none)] = Choices { cost: Cost {}, picks: [] }
-  for index, routes in options {
-    is_working = is_in_service(payload, channels[index])
-    var next = Map<Fixed, Choices>()
-    for fixed, choices in best {
-      for pick, route in routes {
-        (with_route, cost) =
-          add_route(payload, fixed, choices.cost, route, is_working) else continue
-        keep_cheapest(edit next, forget(with_route, last_uses, index), cost, choices, pick)
-      }
+  best[List.filled(search.last_uses.size, none)] = Choices { cost: Cost {}, picks: [] }
+  for index in 0..channels.size {
+    invariant every fixed, choices in best { search.is_valid(index, fixed, choices) }
 
-      if not is_working {
-        cost = Cost { ..choices.cost, left_out: choices.cost.left_out + 1 }
-        keep_cheapest(edit next, forget(fixed, last_uses, index), cost, choices, none)
-      }
-    }
-
-    best = next
+    best = search.add_channel(index, best)
   }
 
   // By now every switch is forgotten, so all the choices have competed for one place.
-  [winner] = best.values()[..] else panic("the working channels can always stay where they are")
-  var chosen = List<Route>()
-  for index, pick in winner.picks {
-    if pick is some(at) { chosen.push(options[index][at]) }
+  winner = best.values().min_by(choices => choices.cost)
+    else panic("the working channels can always stay where they are")
+  prove any fixed, choices in best {
+    search.is_valid(channels.size, fixed, choices) and choices == winner
   }
 
-  chosen
+  search.routes_of(winner.picks)
+}
+
+fn Search.new(payload: Payload, channels: [Size]) -> Search {
+  proved require channels.size <= payload.size()
+  proved require every channel in channels { channel < payload.size() }
+  claim result.payload == payload and result.channels == channels
+
+  options = channels.map(channel => routes_for(payload, channel))
+  Search { payload, channels, options, last_uses: last_use_of_slots(payload, options) }
+}
+
+// Extends the best choices for the channels before `index` to the one at `index`.
+fn Search.add_channel(self, index: Size, best: Map<Fixed, Choices>) -> Map<Fixed, Choices> {
+  proved require index < @channels.size
+  proved require every fixed, choices in best { @is_valid(index, fixed, choices) }
+  claim every fixed, choices in result { @is_valid(index + 1, fixed, choices) }
+
+  is_working = is_in_service(@payload, @channels[index])
+  var next = Map<Fixed, Choices>()
+  for fixed, choices in best {
+    invariant every key, found in next { @is_valid(index + 1, key, found) }
+
+    @try_options(edit next, index, fixed, choices, is_working)
+  }
+
+  next
+}
+
+fn Search.try_options(
+  self,
+  edit next: Map<Fixed, Choices>,
+  index: Size,
+  fixed: Fixed,
+  choices: Choices,
+  is_working: Bool,
+) {
+  proved require index < @channels.size and is_working == is_served(@payload, @channels[index])
+  proved require @is_valid(index, fixed, choices)
+  proved require every key, found in next { @is_valid(index + 1, key, found) }
+  claim every key, found in next { @is_valid(index + 1, key, found) }
+
+  for pick, route in @options[index] {
+    invariant every key, found in next { @is_valid(index + 1, key, found) }
+
+    (with_route, cost) = add_route(@payload, fixed, choices.cost, route, is_working) else continue
+    spec union = with_route
+    kept = forget(with_route, @last_uses, index)
+    proof @route_extends(index, fixed, choices, pick, union, kept, cost)
+    keep_cheapest(edit next, kept, cost, choices, pick)
+  }
+
+  if not is_working {
+    cost = Cost { ..choices.cost, left_out: choices.cost.left_out + 1 }
+    kept = forget(fixed, @last_uses, index)
+    proof @leaving_out_extends(index, fixed, choices, kept, cost)
+    keep_cheapest(edit next, kept, cost, choices, none)
+  }
+}
+
+fn Search.routes_of(self, picks: [Size?]) -> List<Route> {
+  proved require @are_picks(picks)
+  claim result == @picked(picks)
+
+  var routes = List<Route>()
+  for index, pick in picks {
+    invariant routes == @picked(picks[..index])
+
+    if pick is some(at) { routes.push(@options[index][at]) }
+  }
+
+  routes
 }
 
 // For each slot, the index of the last channel that has a route through its switch.
 fn last_use_of_slots(payload: Payload, options: [List<Route>]) -> List<Int> {
+  proved require every routes in options {
+    every route in routes { route.is_open(payload) }
+  }
+
+  claim result.size == 2 * payload.size()
+  claim every index, routes in options { are_last_used_from(routes, result, index) }
+
   var last_uses = List.filled(2 * payload.size(), 0)
   for index, routes in options {
-    for route in routes {
-      for setting in route.settings { last_uses[slot(setting.switch)] = index }
+    invariant every earlier in 0..index { are_last_used_from(options[earlier], last_uses, earlier) }
+
+    for done, route in routes {
+      invariant every earlier in 0..index {
+        are_last_used_from(options[earlier], last_uses, earlier)
+      }
+
+      invariant are_last_used_from(routes[..done], last_uses, index)
+
+      for at, setting in route.settings {
+        invariant every earlier in 0..index {
+          are_last_used_from(options[earlier], last_uses, earlier)
+        }
+
+        invariant are_last_used_from(routes[..done], last_uses, index)
+        invariant every marked in route.settings[..at] {
+          last_uses.get(slot_of(marked.switch)) == index
+        }
+
+        last_uses[slot(setting.switch)] = index
+      }
     }
   }
 
@@ -88,8 +211,15 @@ fn add_route(
   route: Route,
   is_working: Bool,
 ) -> (Fixed, Cost)? {
+  proved require route.is_open(payload) and fixed.size == 2 * payload.size()
+  claim (result is not none) == is_compatible(fixed, route.settings)
+  claim if result is some((with_route, _)) { is_union(with_route, fixed, route.settings) }
+
   var with_route = copy fixed, cost = so_far
-  for setting in route.settings {
+  for at, setting in route.settings {
+    invariant is_compatible(fixed, route.settings[..at])
+    invariant is_union(with_route, fixed, route.settings[..at])
+
     edit position = with_route[slot(setting.switch)]
     if position is none {
       position = setting.position
@@ -107,6 +237,9 @@ fn add_route(
 
 // Drops the switches that no channel after the one at `index` could use.
 fn forget(take fixed: Fixed, last_uses: [Int], index: Int) -> Fixed {
+  proved require fixed.size == last_uses.size
+  claim is_remainder(result, old fixed, last_uses, index)
+
   for at, last_use in last_uses {
     if last_use <= index { fixed[at] = none }
   }
@@ -121,6 +254,11 @@ fn keep_cheapest(
   earlier: Choices,
   pick: Size?,
 ) {
+  claim every key, found in best {
+    (old best).get(key) == found
+      or (key == old fixed and found.cost == cost and found.picks == earlier.picks + [pick])
+  }
+
   if best.get(fixed) is some(rival) and rival.cost <= cost { return }
   best[fixed] = Choices { cost, picks: earlier.picks + [pick] }
 }
