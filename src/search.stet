@@ -8,10 +8,12 @@
 // cheapest choices for each way of setting those, and the loss budget keeps their number small.
 part proofs/search
 
-import ./channel { Decibels, is_in_service, is_served }
+import ./channel { Decibels, is_in_service, is_served, keeps_path }
+import ./harm { Harm, harm_of, is_alternative }
+import ./layout { max_stations }
 import ./payload { Payload, Switch }
 import ./ring { Position }
-import ./route { Route, Setting, are_all_routes, are_set, routes_for }
+import ./route { Route, Setting, are_all_routes, are_set, route_decides_path, routes_for }
 
 // Costs are compared field by field, so each field only breaks ties in those above it.
 data Cost {
@@ -68,21 +70,48 @@ pub spec fn has_route(routes: [Route], channel: Size) -> Bool {
   any route in routes { route.channel == channel }
 }
 
+// The most harm that setting these routes can leave.
+pub spec fn harm_left_by(routes: [Route], payload: Payload, channels: [Size]) -> Harm {
+  Harm {
+    lost: channels.count(channel => not has_route(routes, channel)),
+    moved: channels.count(
+      channel => is_served(payload, channel) and not stays(routes, payload, channel)
+    ),
+  }
+}
+
+pub spec fn stays(routes: [Route], payload: Payload, channel: Size) -> Bool {
+  any route in routes {
+    route.channel == channel and are_set(route.settings, payload)
+  }
+}
+
 // Returns a route for each of `channels` that's in service, and for as many of the rest as it can.
 // Among the ways to do that, it picks one that moves the fewest that are in service.
 pub fn best_routes(payload: Payload, channels: [Size]) -> List<Route> {
   proved require channels.size <= payload.size()
   proved require every channel in channels { channel < payload.size() }
   claim is_solution(result, payload, channels)
+  claim every rival: Payload {
+    if is_alternative(payload, rival) {
+      harm_left_by(result, payload, channels).is_at_most(harm_of(payload, rival, channels))
+    }
+  }
+
+  claim never panics
 
   search = Search(payload, channels)
   var best = Map<Fixed, Choices>()
   best[List.filled(search.last_uses.size, none)] = Choices { cost: Cost {}, picks: [] }
   for index in 0..channels.size {
     invariant every fixed, choices in best { search.is_valid(index, fixed, choices) }
+    invariant search.matches_every_rival(index, best)
 
     best = search.add_channel(index, best)
   }
+
+  // Changing nothing is one of the alternatives, so some choices are left.
+  prove is_alternative(payload, payload) and search.has_match(channels.size, best, payload)
 
   // By now every switch is forgotten, so all the choices have competed for one place.
   winner = best.values().min_by(choices => choices.cost)
@@ -91,6 +120,9 @@ pub fn best_routes(payload: Payload, channels: [Size]) -> List<Route> {
     search.is_valid(channels.size, fixed, choices) and choices == winner
   }
 
+  prove every _, choices in best { winner.cost <= choices.cost }
+  prove harm_left_by(search.picked(winner.picks), payload, channels).lost <= winner.cost.left_out
+  prove harm_left_by(search.picked(winner.picks), payload, channels).moved <= winner.cost.disturbed
   search.routes_of(winner.picks)
 }
 
@@ -108,13 +140,26 @@ fn Search.add_channel(self, index: Size, best: Map<Fixed, Choices>) -> Map<Fixed
   proved require index < @channels.size
   proved require every fixed, choices in best { @is_valid(index, fixed, choices) }
   claim every fixed, choices in result { @is_valid(index + 1, fixed, choices) }
+  claim if @matches_every_rival(index, best) { @matches_every_rival(index + 1, result) }
+  claim never panics
 
   is_working = is_in_service(@payload, @channels[index])
   var next = Map<Fixed, Choices>()
   for fixed, choices in best {
     invariant every key, found in next { @is_valid(index + 1, key, found) }
+    invariant every rival: Payload {
+      every key, found in best {
+        if not _rest.has(key)
+            and is_alternative(@payload, rival)
+            and @is_match(index, key, found.cost, rival) {
+          @has_match(index + 1, next, rival)
+        }
+      }
+    }
 
+    spec before = next
     @try_options(edit next, index, fixed, choices, is_working)
+    proof @matches_are_kept(index + 1, before, next)
   }
 
   next
@@ -132,22 +177,48 @@ fn Search.try_options(
   proved require @is_valid(index, fixed, choices)
   proved require every key, found in next { @is_valid(index + 1, key, found) }
   claim every key, found in next { @is_valid(index + 1, key, found) }
+  claim is_no_dearer(next, old next)
+  claim every rival: Payload {
+    if is_alternative(@payload, rival) and @is_match(index, fixed, choices.cost, rival) {
+      @has_match(index + 1, next, rival)
+    }
+  }
+
+  claim never panics
 
   for pick, route in @options[index] {
     invariant every key, found in next { @is_valid(index + 1, key, found) }
+    invariant is_no_dearer(next, old next)
+    invariant every rival: Payload {
+      if @is_match(index, fixed, choices.cost, rival)
+          and @takes_one_of(@options[index][..pick], index, rival) {
+        @has_match(index + 1, next, rival)
+      }
+    }
 
+    proof @match_is_compatible(index, fixed, choices.cost, route)
     (with_route, cost) = add_route(@payload, fixed, choices.cost, route, is_working) else continue
     spec union = with_route
     kept = forget(with_route, @last_uses, index)
     proof @route_extends(index, fixed, choices, pick, union, kept, cost)
+    proof @route_matches(index, fixed, choices.cost, pick, union, kept, cost)
+    spec before = next
+    spec key = kept
     keep_cheapest(edit next, kept, cost, choices, pick)
+    proof @matches_are_kept(index + 1, before, next)
+    proof @match_is_added(index + 1, next, key, cost)
   }
 
   if not is_working {
     cost = Cost { ..choices.cost, left_out: choices.cost.left_out + 1 }
     kept = forget(fixed, @last_uses, index)
     proof @leaving_out_extends(index, fixed, choices, kept, cost)
+    proof @leaving_out_matches(index, fixed, choices.cost, kept, cost)
+    spec before = next
+    spec key = kept
     keep_cheapest(edit next, kept, cost, choices, none)
+    proof @matches_are_kept(index + 1, before, next)
+    proof @match_is_added(index + 1, next, key, cost)
   }
 }
 
@@ -213,12 +284,20 @@ fn add_route(
 ) -> (Fixed, Cost)? {
   proved require route.is_open(payload) and fixed.size == 2 * payload.size()
   claim (result is not none) == is_compatible(fixed, route.settings)
-  claim if result is some((with_route, _)) { is_union(with_route, fixed, route.settings) }
+  proved require so_far.fits(max_stations - 1)
+  claim if result is some((with_route, cost)) {
+    is_union(with_route, fixed, route.settings)
+      and cost.adds(so_far, is_working and not are_set(route.settings, payload))
+  }
+
+  claim never panics
 
   var with_route = copy fixed, cost = so_far
   for at, setting in route.settings {
     invariant is_compatible(fixed, route.settings[..at])
     invariant is_union(with_route, fixed, route.settings[..at])
+    invariant cost == Cost { ..so_far, turns: cost.turns }
+      and so_far.turns <= cost.turns <= so_far.turns + at
 
     edit position = with_route[slot(setting.switch)]
     if position is none {
@@ -258,6 +337,9 @@ fn keep_cheapest(
     (old best).get(key) == found
       or (key == old fixed and found.cost == cost and found.picks == earlier.picks + [pick])
   }
+
+  claim is_no_dearer(best, old best)
+  claim best.get(old fixed) is some(found) and found.cost <= cost
 
   if best.get(fixed) is some(rival) and rival.cost <= cost { return }
   best[fixed] = Choices { cost, picks: earlier.picks + [pick] }

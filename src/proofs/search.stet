@@ -68,6 +68,38 @@ spec fn Search.is_valid(self, count: Int, fixed: [Position?], choices: Choices) 
     and choices.picks.size == count
     and @are_picks(choices.picks)
     and @is_partial_solution(count, fixed, @picked(choices.picks))
+    and choices.cost.fits(count)
+    and @covers(choices.cost, count, @picked(choices.picks))
+}
+
+// It's the cost of so many channels, and so is far from overflowing.
+spec fn Cost.fits(self, channels: Int) -> Bool {
+  0 <= @left_out <= channels
+    and 0 <= @disturbed <= channels
+    and 0 <= @cold_amplifiers <= channels
+    and 0 <= @turns <= 2 * (max_stations + 1) * channels
+    and 0 <= @loss.units <= 200 * channels
+}
+
+// It's an earlier cost plus that of one route.
+spec fn Cost.adds(self, earlier: Cost, is_disturbed: Bool) -> Bool {
+  @left_out == earlier.left_out
+    and @disturbed == earlier.disturbed + (if is_disturbed { 1 } else { 0 })
+    and 0 <= @cold_amplifiers - earlier.cold_amplifiers <= 1
+    and 0 <= @turns - earlier.turns <= 2 * (max_stations + 1)
+    and 0 <= @loss.units - earlier.loss.units <= 200
+}
+
+spec fn Cost.is_one_more_left_out(self, earlier: Cost) -> Bool {
+  @left_out == earlier.left_out + 1 and Cost { ..self, left_out: earlier.left_out } == earlier
+}
+
+// The cost leaves out none of the harm to the first `count` channels.
+spec fn Search.covers(self, cost: Cost, count: Int, routes: [Route]) -> Bool {
+  opaque
+  0 <= count <= @channels.size
+    and harm_left_by(routes, @payload, @channels[..count]).lost <= cost.left_out
+    and harm_left_by(routes, @payload, @channels[..count]).moved <= cost.disturbed
 }
 
 spec fn Search.is_partial_solution(self, count: Int, fixed: [Position?], routes: [Route]) -> Bool {
@@ -92,6 +124,10 @@ proof fn Search.route_extends(
   spec route = @options[index][pick]
 
   require @is_valid(index, fixed, choices), is_compatible(fixed, route.settings)
+  require cost.adds(
+    choices.cost,
+    is_served(@payload, route.channel) and not are_set(route.settings, @payload),
+  )
   require is_union(with_route, fixed, route.settings),
     is_remainder(kept, with_route, @last_uses, index)
 
@@ -111,6 +147,31 @@ proof fn Search.route_extends(
   prove @remembers(index + 1, kept, routes + [route])
   prove is_solution(routes + [route], @payload, @channels[..index + 1])
   prove @is_partial_solution(index + 1, kept, routes + [route])
+  another_route_does_no_harm(routes, route, @payload, @channels[..index])
+  prove @channels[..index + 1] == @channels[..index] + [route.channel]
+  prove has_route(routes + [route], route.channel)
+  prove if are_set(route.settings, @payload) { stays(routes + [route], @payload, route.channel) }
+  prove @covers(cost, index + 1, routes + [route])
+}
+
+proof fn another_route_does_no_harm(
+  routes: [Route],
+  route: Route,
+  payload: Payload,
+  channels: [Size],
+) {
+  claim harm_left_by(routes + [route], payload, channels).lost
+    <= harm_left_by(routes, payload, channels).lost
+  claim harm_left_by(routes + [route], payload, channels).moved
+    <= harm_left_by(routes, payload, channels).moved
+
+  prove every channel in channels {
+    if has_route(routes, channel) { has_route(routes + [route], channel) }
+  }
+
+  prove every channel in channels {
+    if stays(routes, payload, channel) { stays(routes + [route], payload, channel) }
+  }
 }
 
 proof fn Search.leaving_out_extends(
@@ -123,6 +184,7 @@ proof fn Search.leaving_out_extends(
 ) {
   require index < @channels.size and not is_served(@payload, @channels[index])
   require @is_valid(index, fixed, choices), is_remainder(kept, fixed, @last_uses, index)
+  require cost.is_one_more_left_out(choices.cost)
   claim every found: Choices {
     if found.cost == cost and found.picks == choices.picks + [none] {
       @is_valid(index + 1, kept, found)
@@ -134,4 +196,140 @@ proof fn Search.leaving_out_extends(
   prove @are_picks(choices.picks + [none])
   prove is_solution(routes, @payload, @channels[..index]) and @remembers(index, fixed, routes)
   prove @is_partial_solution(index + 1, kept, routes)
+  prove @channels[..index + 1] == @channels[..index] + [@channels[index]]
+  prove @covers(cost, index + 1, routes)
+}
+
+// Why no rival beats the search. After each channel, some choices are left that set the remembered
+// switches as the rival does, and have done no more harm so far. They can take the rival's route
+// for the next channel, and only choices that are as cheap can displace them.
+
+spec fn is_set_in(fixed: [Position?], rival: Payload) -> Bool {
+  every switch: Switch {
+    fixed_at(fixed, switch) is none or fixed_at(fixed, switch) == rival.position_of(switch)
+  }
+}
+
+spec fn Search.is_match(self, count: Int, fixed: [Position?], cost: Cost, rival: Payload) -> Bool {
+  0 <= count <= @channels.size
+    and is_set_in(fixed, rival)
+    and Harm { lost: cost.left_out, moved: cost.disturbed }.is_at_most(
+      harm_of(@payload, rival, @channels[..count])
+    )
+}
+
+spec fn Search.has_match(self, count: Int, best: Map<Fixed, Choices>, rival: Payload) -> Bool {
+  any fixed, choices in best { @is_match(count, fixed, choices.cost, rival) }
+}
+
+spec fn Search.matches_every_rival(self, count: Int, best: Map<Fixed, Choices>) -> Bool {
+  every rival: Payload {
+    if is_alternative(@payload, rival) { @has_match(count, best, rival) }
+  }
+}
+
+// The rival serves the channel at `index` by one of these routes.
+spec fn Search.takes_one_of(self, routes: [Route], index: Int, rival: Payload) -> Bool {
+  rival.size() == @payload.size()
+    and @channels.get(index) is some(channel)
+    and is_served(rival, channel)
+    and any route in routes { are_set(route.settings, rival) }
+}
+
+spec fn is_no_dearer(now: Map<Fixed, Choices>, was: Map<Fixed, Choices>) -> Bool {
+  every fixed, earlier in was { now.get(fixed) is some(found) and found.cost <= earlier.cost }
+}
+
+proof fn Search.matches_are_kept(
+  self,
+  count: Int,
+  was: Map<Fixed, Choices>,
+  now: Map<Fixed, Choices>,
+) {
+  require is_no_dearer(now, was)
+  claim every rival: Payload {
+    if @has_match(count, was, rival) { @has_match(count, now, rival) }
+  }
+}
+
+proof fn Search.match_is_added(
+  self,
+  count: Int,
+  best: Map<Fixed, Choices>,
+  fixed: Fixed,
+  cost: Cost,
+) {
+  require best.get(fixed) is some(found) and found.cost <= cost
+  claim every rival: Payload {
+    if @is_match(count, fixed, cost, rival) { @has_match(count, best, rival) }
+  }
+}
+
+proof fn Search.match_is_compatible(self, index: Size, fixed: Fixed, cost: Cost, route: Route) {
+  claim every rival: Payload {
+    if @is_match(index, fixed, cost, rival) and are_set(route.settings, rival) {
+      is_compatible(fixed, route.settings)
+    }
+  }
+}
+
+proof fn Search.route_matches(
+  self,
+  index: Size,
+  fixed: Fixed,
+  so_far: Cost,
+  pick: Size,
+  with_route: Fixed,
+  kept: Fixed,
+  cost: Cost,
+) {
+  require index < @options.size and pick < @options[index].size
+
+  spec route = @options[index][pick]
+
+  require is_union(with_route, fixed, route.settings),
+    is_remainder(kept, with_route, @last_uses, index)
+  require cost.adds(
+    so_far,
+    is_served(@payload, route.channel) and not are_set(route.settings, @payload),
+  )
+
+  claim every rival: Payload {
+    if @is_match(index, fixed, so_far, rival)
+        and rival.size() == @payload.size()
+        and is_served(rival, route.channel)
+        and are_set(route.settings, rival) {
+      @is_match(index + 1, kept, cost, rival)
+    }
+  } by {
+    if @is_match(index, fixed, so_far, rival)
+        and rival.size() == @payload.size()
+        and is_served(rival, route.channel)
+        and are_set(route.settings, rival) {
+      route_decides_path(route, @payload, rival)
+      prove is_set_in(with_route, rival)
+      prove is_set_in(kept, rival)
+      prove @channels[..index + 1] == @channels[..index] + [route.channel]
+    }
+  }
+}
+
+proof fn Search.leaving_out_matches(
+  self,
+  index: Size,
+  fixed: Fixed,
+  so_far: Cost,
+  kept: Fixed,
+  cost: Cost,
+) {
+  require index < @channels.size,
+    is_remainder(kept, fixed, @last_uses, index),
+    cost.is_one_more_left_out(so_far)
+  claim every rival: Payload {
+    if @is_match(index, fixed, so_far, rival) and not is_served(rival, @channels[index]) {
+      @is_match(index + 1, kept, cost, rival)
+    }
+  }
+
+  prove @channels[..index + 1] == @channels[..index] + [@channels[index]]
 }
