@@ -128,6 +128,15 @@ pub spec fn Payload.carries_power(self, switch: Switch) -> Bool {
   }
 }
 
+pub spec fn Payload.sends_power(self, source: Int, switch: Switch) -> Bool {
+  match switch.side {
+    :input => @drives.get(source) is some(:on)
+      and any hop in hops_from(@input, source, :outer) { hop.station == switch.station }
+    :output => @amplifiers.get(source) is some(:transmitting)
+      and any hop in hops_from(@output, source, :amplifier) { hop.station == switch.station }
+  }
+}
+
 // A step changes the one unit that it names, and nothing else.
 pub spec fn does_just(step: Step, was: Payload, now: Payload) -> Bool {
   drives = match step {
@@ -216,6 +225,8 @@ pub spec fn Payload.has_rival(self, rival: Payload) -> Bool {
 
 // Whether a station's channel, or for an output switch its amplifier, sends power through a switch.
 pub fn Payload.powers(self, source: Size, switch: Switch) -> Bool {
+  claim result == @sends_power(source, switch)
+
   match switch.side {
     :input => @drives[source] is :on and passes(trace(@input, source, :outer), switch.station)
     :output => @amplifiers[source] is :transmitting

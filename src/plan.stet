@@ -1,6 +1,6 @@
 // A list of steps that has been rehearsed on a copy of the payload, and what it does to customers.
 import ./channel { channels_of, is_in_service, is_served, keeps_path, path_of }
-import ./payload { Payload, Refusal, Step }
+import ./payload { Payload, Refusal, Step, does_just }
 
 pub type Warmup = Duration where it >= 0s
 
@@ -19,6 +19,13 @@ pub fn Plan.end(self) -> read Payload { @states[@steps.size] }
 pub fn Plan.add(edit self, step: Step) fails Refusal {
   claim @start() == old @start()
   claim @steps == if succeeds { old @steps + [step] } else { old @steps }
+  claim succeeds == (old @end()).allows(step)
+  claim if succeeds {
+    @states == old @states + [@end()] and does_just(step, old @end(), @end())
+  }
+
+  claim if fails { self == old self }
+  claim never panics
 
   var next = copy @end()
   next.apply(step)

@@ -1,0 +1,117 @@
+part of sequence
+
+spec fn is_wanted(routes: [Route], switch: Switch, position: Position?) -> Bool {
+  any route in routes {
+    any setting in route.settings { setting.switch == switch and setting.position == position }
+  }
+}
+
+spec fn are_on(settings: [Setting], payload: Payload) -> Bool {
+  every setting in settings { setting.switch.station < payload.size() }
+}
+
+spec fn are_warm(routes: [Route], payload: Payload) -> Bool {
+  every route in routes {
+    payload.amplifiers.get(route.amplifier) is some(amplifier) and amplifier.is_warm()
+  }
+}
+
+spec fn unmutes_none(was: Payload, now: Payload) -> Bool {
+  now.size() == was.size() and every station, drive in was.drives {
+    now.drives[station] == drive or (drive is :on and now.drives[station] is :muted)
+  }
+}
+
+// Nothing that happened between two states has set the routes back.
+spec fn heads_for(routes: [Route], was: Payload, now: Payload) -> Bool {
+  now.size() == was.size()
+    and now.jammed == was.jammed
+    and turns_toward(routes, was, now)
+    and (every station, amplifier in was.amplifiers {
+      now.amplifiers[station] == amplifier or now.amplifiers[station].is_warm()
+    })
+    and every route in routes { keeps_power(route, was, now) }
+}
+
+spec fn turns_toward(routes: [Route], was: Payload, now: Payload) -> Bool {
+  every switch: Switch {
+    now.position_of(switch) == was.position_of(switch)
+      or is_wanted(routes, switch, now.position_of(switch))
+  }
+}
+
+// Once a route is set, its power is never cut.
+spec fn keeps_power(route: Route, was: Payload, now: Payload) -> Bool {
+  if are_set(route.settings, was) {
+    (was.drives.get(route.channel) is not some(:on) or now.drives.get(route.channel) is some(:on))
+      and (was.amplifiers.get(route.amplifier) is not some(:transmitting)
+        or now.amplifiers.get(route.amplifier) is some(:transmitting))
+  }
+}
+
+spec fn Moves.continues(self, earlier: Moves) -> Bool {
+  @routes == earlier.routes
+    and @plan.start() == earlier.plan.start()
+    and heads_for(@routes, earlier.plan.end(), @plan.end())
+}
+
+// The steps that a recovery may take.
+spec fn is_on_the_way(routes: [Route], payload: Payload, step: Step) -> Bool {
+  match step {
+    :warm(_) | :transmit(_) | :unmute(_) => true
+    :turn(switch, position) => is_wanted(routes, switch, position)
+    :mute(channel) => every route in routes {
+      route.channel != channel or not are_set(route.settings, payload)
+    }
+    :standby(station) => every route in routes {
+      route.amplifier != station or not are_set(route.settings, payload)
+    }
+    :off(_) | :fail_amplifier(_) | :repair(_) | :jam(_) | :unjam(_) => false
+  }
+}
+
+proof fn heads_for_itself(routes: [Route], payload: Payload) {
+  claim heads_for(routes, payload, payload)
+}
+
+proof fn step_heads_for(routes: [Route], was: Payload, now: Payload, step: Step) {
+  require was.allows(step), is_on_the_way(routes, was, step), does_just(step, was, now)
+  claim heads_for(routes, was, now)
+
+  prove turns_toward(routes, was, now)
+  prove every route in routes { keeps_power(route, was, now) }
+}
+
+proof fn wanted_settings_stay(routes: [Route], was: Payload, now: Payload) {
+  require all_agree(routes), turns_toward(routes, was, now)
+  claim every route in routes {
+    every setting in route.settings {
+      if was.position_of(setting.switch) == setting.position {
+        now.position_of(setting.switch) == setting.position
+      }
+    }
+  }
+
+  claim every route in routes {
+    if are_set(route.settings, was) { are_set(route.settings, now) }
+  }
+}
+
+proof fn heads_on(routes: [Route], first: Payload, second: Payload, third: Payload) {
+  require all_agree(routes), heads_for(routes, first, second), heads_for(routes, second, third)
+  claim heads_for(routes, first, third)
+
+  wanted_settings_stay(routes, first, second)
+}
+
+proof fn finished_routes_stay(routes: [Route], was: Payload, now: Payload) {
+  require all_agree(routes), heads_for(routes, was, now)
+  require every route in routes { route.is_sound(was.size()) }
+  claim every route in routes {
+    if is_finished(route, was) { is_finished(route, now) }
+  } by {
+    wanted_settings_stay(routes, was, now)
+    route_decides_path(route, was, was)
+    route_decides_path(route, was, now)
+  }
+}
