@@ -30,6 +30,9 @@ pub type Controller {
   // A preview is never out of date while its plan can be executed.
   claim every armed in @armed { armed.plan.start() == @payload }
 
+  // No channel's path changes on the way, unless its preview lists it as rerouted.
+  claim every armed in @armed { armed.plan.has_no_detours() }
+
   // A running plan has the payload to itself, and the payload is where the preview said it would
   // be.
   claim if @run is some(run) {

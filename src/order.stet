@@ -6,7 +6,9 @@ import ./recovery { plan_recovery }
 pub type Order = step(Step) | recover(only: Size?)
 
 pub fn plan_for(payload: Payload, order: Order) -> Plan {
-  claim if succeeds { result.start() == payload }
+  claim if succeeds { result.start() == payload and result.has_no_detours() }
+  claim never panics
+  claim terminates
 
   match order {
     :step(step) => {

@@ -33,11 +33,29 @@ pub fn Plan.add(edit self, step: Step) fails Refusal {
   @states.push(next)
 }
 
+// A channel that ends on the path that it started on never leaves it. So the start and the end are
+// enough to tell whose path changes.
+pub spec fn Plan.has_no_detours(self) -> Bool {
+  every channel: Size {
+    if keeps_path(@start(), @end(), channel) {
+      every state in @states { keeps_path(@start(), state, channel) }
+    }
+  }
+}
+
 // The channels whose paths the plan will change.
 pub fn Plan.rerouted(self) -> List<Size> {
   claim every channel: Size {
     result.has(channel)
       == (@start().has_channel(channel) and not keeps_path(@start(), @end(), channel))
+  }
+
+  claim if @has_no_detours() {
+    every channel: Size {
+      result.has(channel)
+        == (@start().has_channel(channel)
+          and any state in @states { not keeps_path(@start(), state, channel) })
+    }
   }
 
   channels_of(@start()).filter(channel => path_of(@start(), channel) != path_of(@end(), channel))

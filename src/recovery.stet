@@ -21,6 +21,7 @@ pub fn plan_recovery(payload: Payload, only: Size?) -> Plan {
   }
 
   claim if succeeds { result.end().drives == payload.drives }
+  claim if succeeds { result.has_no_detours() }
   claim never panics
   claim terminates
 

@@ -44,6 +44,8 @@ pub fn sequence(start: Payload, routes: [Route]) -> Plan {
     }
   }
 
+  claim result.has_no_detours()
+
   // Whoever was muted stays muted, and nobody else does.
   claim result.end().drives == start.drives
 
@@ -66,6 +68,7 @@ pub fn sequence(start: Payload, routes: [Route]) -> Plan {
     finished_routes_stay(routes, start, state)
   }
 
+  proof no_detours(routes, moves.plan)
   moves.plan
 }
 

@@ -115,3 +115,21 @@ proof fn finished_routes_stay(routes: [Route], was: Payload, now: Payload) {
     route_decides_path(route, was, now)
   }
 }
+
+// A switch only ever turns to the position that it ends in.
+proof fn no_detours(routes: [Route], plan: Plan) {
+  require every state in plan.states { turns_toward(routes, plan.start(), state) }
+  require every route in routes { are_set(route.settings, plan.end()) }
+  claim plan.has_no_detours()
+
+  prove every station: Size {
+    if keeps_path(plan.start(), plan.end(), station) {
+      every state in plan.states { keeps_path(plan.start(), state, station) }
+    }
+  } by {
+    channel.path_depends_on_its_switches(plan.start(), plan.end(), station)
+    prove every state in plan.states { keeps_path(plan.start(), state, station) } by {
+      channel.path_depends_on_its_switches(plan.start(), state, station)
+    }
+  }
+}
