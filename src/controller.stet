@@ -30,6 +30,11 @@ pub type Controller {
   // A preview is never out of date while its plan can be executed.
   claim every armed in @armed { armed.plan.start() == @payload }
 
+  // Each plan does what was ordered.
+  claim every armed in @armed {
+    armed.order.is_carried_out_by(armed.plan) and armed.order.is_possible(@payload)
+  }
+
   // No channel's path changes on the way, unless its preview lists it as rerouted.
   claim every armed in @armed { armed.plan.has_no_detours() }
 
@@ -61,6 +66,7 @@ pub fn Controller.new(payload: Payload, warmup: Warmup, first_ticket: Ticket) ->
 pub fn Controller.arm(edit self, order: Order) -> Armed {
   claim @run == old @run
   claim if succeeds { @armed.has(result) and result.order == order }
+  claim succeeds == (@run is none and order.is_possible(@payload))
 
   if @run is not none { fail CommandRefusal.busy }
   if @armed.first_where(armed => armed.order == order) is some(armed) { return armed }

@@ -1,12 +1,31 @@
 // What an operator can arm, and the plan that carries it out.
+import ./harm { keeps_service }
 import ./payload { Payload, Step }
 import ./plan { Plan }
-import ./recovery { plan_recovery }
+import ./recovery { can_recover, is_unbeaten, plan_recovery }
 
 pub type Order = step(Step) | recover(only: Size?)
 
+pub spec fn Order.is_possible(self, payload: Payload) -> Bool {
+  match self {
+    :step(step) => payload.allows(step)
+    :recover(only) => can_recover(payload, only)
+  }
+}
+
+pub spec fn Order.is_carried_out_by(self, plan: Plan) -> Bool {
+  opaque
+  match self {
+    :step(step) => plan.steps == [step]
+    :recover(only) =>
+      keeps_service(plan.start(), plan.end()) and is_unbeaten(plan.start(), plan.end(), only)
+  }
+}
+
 pub fn plan_for(payload: Payload, order: Order) -> Plan {
   claim if succeeds { result.start() == payload and result.has_no_detours() }
+  claim succeeds == order.is_possible(payload)
+  claim if succeeds { order.is_carried_out_by(result) }
   claim never panics
   claim terminates
 

@@ -45,6 +45,7 @@ pub fn sequence(start: Payload, routes: [Route]) -> Plan {
   }
 
   claim result.has_no_detours()
+  claim start.has_rival(result.end())
 
   // Whoever was muted stays muted, and nobody else does.
   claim result.end().drives == start.drives

@@ -28,7 +28,8 @@ spec fn heads_for(routes: [Route], was: Payload, now: Payload) -> Bool {
     and now.jammed == was.jammed
     and turns_toward(routes, was, now)
     and (every station, amplifier in was.amplifiers {
-      now.amplifiers[station] == amplifier or now.amplifiers[station].is_warm()
+      now.amplifiers[station] == amplifier
+        or (amplifier is not :failed and now.amplifiers[station].is_warm())
     })
     and every route in routes { keeps_power(route, was, now) }
 }

@@ -1,0 +1,72 @@
+part of recovery
+
+proof fn who_is_at_stake(payload: Payload, only: Size?, count: Size) {
+  claim at_stake(payload, only, count).size <= count
+  claim every channel: Size {
+    at_stake(payload, only, count).has(channel)
+      == (channel < count and (is_served(payload, channel) or is_lost(payload, only, channel)))
+  }
+
+  if count > 0 { who_is_at_stake(payload, only, count - 1) }
+}
+
+proof fn routes_bound_the_harm(was: Payload, now: Payload, channels: [Size], routes: [Route]) {
+  require every route in routes {
+    is_served(now, route.channel)
+      and keeps_path(was, now, route.channel) == are_set(route.settings, was)
+  }
+
+  claim harm_of(was, now, channels).lost <= harm_left_by(routes, was, channels).lost
+  claim harm_of(was, now, channels).moved <= harm_left_by(routes, was, channels).moved
+
+  prove every channel in channels {
+    if has_route(routes, channel) { is_served(now, channel) }
+  }
+
+  prove every channel in channels {
+    if stays(routes, was, channel) { keeps_path(was, now, channel) }
+  }
+}
+
+// A rival that restored a channel would have beaten routes that restore none.
+proof fn nothing_can_be_restored(payload: Payload, only: Size?, channels: [Size], routes: [Route]) {
+  require every route in routes { is_served(payload, route.channel) }
+  require every channel: Size {
+    if is_lost(payload, only, channel) { channels.has(channel) }
+  }
+
+  require every rival: Payload {
+    if is_alternative(payload, rival) {
+      harm_left_by(routes, payload, channels).is_at_most(harm_of(payload, rival, channels))
+    }
+  }
+
+  claim not can_recover(payload, only)
+
+  prove every rival: Payload {
+    if is_alternative(payload, rival) { not restores_some(payload, rival, only) }
+  } by {
+    restoring_lessens_the_harm(payload, rival, channels, routes)
+  }
+}
+
+proof fn restoring_lessens_the_harm(
+  payload: Payload,
+  rival: Payload,
+  channels: [Size],
+  routes: [Route],
+) {
+  require keeps_service(payload, rival), every route in routes { is_served(payload, route.channel) }
+
+  spec lost = harm_of(payload, rival, channels).lost
+  claim lost <= harm_left_by(routes, payload, channels).lost
+  claim if (any channel in channels {
+    is_served(rival, channel) and not is_served(payload, channel)
+  }) {
+    lost < harm_left_by(routes, payload, channels).lost
+  }
+
+  if channels.size > 0 {
+    restoring_lessens_the_harm(payload, rival, channels[..channels.size - 1], routes)
+  }
+}
