@@ -19,12 +19,16 @@ pub fn hyphenated(name: Str) -> Text { name.replace("_", "-") }
 
 // Rounds up to a tenth of a second.
 pub fn seconds(time: Duration) -> Text {
+  claim not result.has('\n')
+
   tenths = time.micros().ceil_div(100_000)
   "{tenths / 10}.{tenths % 10}s"
 }
 
 // A preview spells each step as the order that would do the same by hand.
 pub fn step_text(step: Step) -> Text {
+  claim not result.has('\n')
+
   match step {
     :mute(channel) => "mute {channel_name(channel)}"
     :unmute(channel) => "unmute {channel_name(channel)}"

@@ -112,7 +112,7 @@ pub spec fn Payload.allows(self, step: Step) -> Bool {
     :off(station) => @amplifiers.get(station) is some(:standby | :transmitting)
     :turn(switch, position) => switch.station < @size()
       and not @jammed.has(switch)
-      and @position(switch) != position
+      and @position_of(switch) != position
       and not @carries_power(switch)
     :fail_amplifier(station) => @amplifiers.get(station) is some(:off | :standby | :transmitting)
     :repair(station) => @amplifiers.get(station) is some(:failed)

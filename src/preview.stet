@@ -1,30 +1,89 @@
 // The lines that show an operator what a plan will do.
-import ./channel { channels_of, is_in_service }
+part proofs/preview
+
+import ./channel { channels_of, is_in_service, is_served, keeps_path }
 import ./layout { Layout }
 import ./notation { seconds, step_text }
-import ./payload { Payload }
+import ./payload { Payload, Step }
 import ./plan { Plan, Warmup }
 import ./telemetry { channel_and_customer, channel_state }
 
+// One of the lines begins with these words, as in "reroute C3 ".
+pub spec fn names(lines: [[u8]], kind: [u8], channel: Size) -> Bool {
+  any line in lines {
+    line.starts_with(kind + " C" + signed_decimal(channel + 1) + " ")
+  }
+}
+
+// The lines name just the channels whose paths change at any point of the plan, and just those that
+// lose their service at any point.
+pub spec fn is_exact_preview(lines: [[u8]], plan: Plan) -> Bool {
+  every channel: Size {
+    is_rerouted = plan.start().has_channel(channel)
+      and any state in plan.states { not keeps_path(plan.start(), state, channel) }
+    is_interrupted = is_served(plan.start(), channel)
+      and any state in plan.states { not is_served(state, channel) }
+    names(lines, "reroute", channel) == is_rerouted
+      and names(lines, "interrupt", channel) == is_interrupted
+  }
+}
+
 pub fn preview_lines(layout: Layout, plan: Plan, warmup: Warmup) -> List<Text> {
-  start = plan.start()
-  end = plan.end()
-  var lines: List<Text> = ["service {served(start)} -> {served(end)} of {channels_of(start).size}"]
-  for channel in plan.rerouted() {
-    name = channel_and_customer(layout, channel)
-    lines.push("reroute {name} {channel_state(start, channel)} -> {channel_state(end, channel)}")
+  claim if plan.has_no_detours() { is_exact_preview(result.map(line => line.bytes), plan) }
+  claim every line in result { not line.has('\n') }
+
+  // The outages and the steps' times that it shows are the plan's.
+  claim every channel in plan.interrupted() {
+    result.has(interrupt_line(layout, plan, channel, warmup))
   }
 
-  for channel in plan.interrupted() {
-    outage = plan.outage(channel, warmup).map(time => seconds(time)) else "indefinitely"
-    lines.push("interrupt {channel_and_customer(layout, channel)} {outage}")
+  claim result.size > plan.steps.size and every at, time in plan.schedule(warmup) {
+    result[result.size - plan.steps.size + at] == step_line(time, plan.steps[at])
   }
 
-  for at, time in plan.schedule(warmup) {
-    lines.push("step {seconds(time)} {step_text(plan.steps[at])}")
+  rerouted = plan.rerouted()
+  interrupted = plan.interrupted()
+  times = plan.schedule(warmup)
+  service = service_line(plan)
+  reroutes = rerouted.map(channel => reroute_line(layout, plan, channel))
+  interrupts = interrupted.map(channel => interrupt_line(layout, plan, channel, warmup))
+  steps = List.filled_by(times.size, at => step_line(times[at], plan.steps[at]))
+  prove every at, line in reroutes { is_about(line, "reroute", rerouted[at]) }
+  prove every at, line in interrupts { is_about(line, "interrupt", interrupted[at]) }
+  prove every line in steps { line.starts_with("s") }
+  proof lines_name_their_channels(service, reroutes, interrupts, steps, rerouted, interrupted)
+  [service] + reroutes + interrupts + steps
+}
+
+fn service_line(plan: Plan) -> Text {
+  claim result.starts_with("s") and not result.has('\n')
+
+  "service {served(plan.start())} -> {served(plan.end())} of {channels_of(plan.start()).size}"
+}
+
+fn reroute_line(layout: Layout, plan: Plan, channel: Size) -> Text {
+  claim is_about(result, "reroute", channel) and not result.has('\n')
+
+  name = channel_and_customer(layout, channel)
+  "reroute {name} {channel_state(plan.start(), channel)} -> {channel_state(plan.end(), channel)}"
+}
+
+fn interrupt_line(layout: Layout, plan: Plan, channel: Size, warmup: Warmup) -> Text {
+  claim is_about(result, "interrupt", channel) and not result.has('\n')
+  claim if is_served(plan.end(), channel) {
+    result.ends_with(" {seconds(plan.time_out(channel, warmup, plan.steps.size))}")
+  } else {
+    result.ends_with(" indefinitely")
   }
 
-  lines
+  outage = plan.outage(channel, warmup).map(time => seconds(time)) else "indefinitely"
+  "interrupt {channel_and_customer(layout, channel)} {outage}"
+}
+
+fn step_line(time: Duration, step: Step) -> Text {
+  claim result.starts_with("s") and not result.has('\n')
+
+  "step {seconds(time)} {step_text(step)}"
 }
 
 fn served(payload: Payload) -> Int {

@@ -14,12 +14,18 @@ fn channel_line(layout: Layout, payload: Payload, channel: Size) -> Text {
 }
 
 pub fn channel_and_customer(layout: Layout, channel: Size) -> Text {
+  claim layout.customers.get(channel) is some(some(customer))
+    and result == "C{channel + 1} {customer}"
+  claim not result.has('\n')
+
   customer = layout.customers[channel] else panic("every channel has a customer")
   "{channel_name(channel)} {customer}"
 }
 
 // Such as "A4 0.95dB in-service".
 pub fn channel_state(payload: Payload, channel: Size) -> Text {
+  claim not result.has('\n')
+
   path = path_of(payload, channel)
   amplifier = path.amplifier().map(station => amplifier_name(station)) else "-"
   "{amplifier} {path.loss()}dB {hyphenated(condition_of(payload, channel).name)}"
