@@ -53,10 +53,27 @@ pub type Controller {
 
   // A ticket always stands for the same plan, and once it's no longer armed it never is again.
   claim every armed in @armed { armed.ticket < @next_ticket }
-  claim every method {
-    @next_ticket >= old @next_ticket
-      and every armed in @armed { (old @armed).has(armed) or armed.ticket >= old @next_ticket }
+  claim every one in @armed {
+    every other in @armed { one.ticket != other.ticket or one == other }
   }
+
+  claim every method { @honors_tickets_of(old self) }
+
+// What executing this ticket would start, if anything.
+pub spec fn Controller.armed_as(self, ticket: Ticket) -> Armed? {
+  @armed.first_where(armed => armed.ticket == ticket)
+}
+
+pub spec fn Controller.armed_for(self, order: Order) -> Armed? {
+  @armed.first_where(armed => armed.order == order)
+}
+
+// No ticket that had been given out has gained a plan, or changed its plan.
+pub spec fn Controller.honors_tickets_of(self, earlier: Controller) -> Bool {
+  @next_ticket >= earlier.next_ticket and every armed in @armed {
+    earlier.armed.has(armed) or armed.ticket >= earlier.next_ticket
+  }
+}
 
 pub fn Controller.new(payload: Payload, warmup: Warmup, first_ticket: Ticket) -> Controller {
   Controller { payload, warmup, next_ticket: first_ticket }
@@ -66,6 +83,11 @@ pub fn Controller.new(payload: Payload, warmup: Warmup, first_ticket: Ticket) ->
 pub fn Controller.arm(edit self, order: Order) -> Armed {
   claim @run == old @run
   claim if succeeds { @armed.has(result) and result.order == order }
+  claim if succeeds {
+    @armed_for(order) == result and @armed_as(result.ticket) == result
+  }
+
+  claim if succeeds { result.plan.has_no_detours() }
   claim succeeds == (@run is none and order.is_possible(@payload))
 
   if @run is not none { fail CommandRefusal.busy }
@@ -78,7 +100,7 @@ pub fn Controller.arm(edit self, order: Order) -> Armed {
 
 // Starts a ticket's plan, if it's armed. That disarms the rest, whose previews would go stale.
 pub fn Controller.execute(edit self, ticket: Ticket, now: MonotonicTime) {
-  claim match (old @armed).first_where(armed => armed.ticket == ticket) {
+  claim match (old self).armed_as(ticket) {
     some(armed) => @armed.is_empty()
       and @run == Run { ticket, plan: armed.plan, began: now, taken: 0 }
     none => @run == old @run and @armed == old @armed
@@ -93,6 +115,14 @@ pub fn Controller.execute(edit self, ticket: Ticket, now: MonotonicTime) {
 // leave customers cut off.
 pub fn Controller.cancel(edit self, ticket: Ticket) fails CommandRefusal {
   claim @run == old @run or (@run is none and old @run is some(run) and run.taken == 0)
+
+  // It works whenever it's in time, and on that ticket alone.
+  spec is_in_time = (old self).armed_as(ticket) is not none
+    or (old @run is some(run) and run.ticket == ticket and run.taken == 0)
+  claim if is_in_time { succeeds }
+  claim if succeeds { @armed_as(ticket) is none and @run?.ticket != ticket }
+  claim @run == old @run or (old @run)?.ticket == ticket
+  claim every armed in old @armed { armed.ticket == ticket or @armed.has(armed) }
 
   if @armed.any(armed => armed.ticket == ticket) {
     @armed.retain(armed => armed.ticket != ticket)
@@ -116,6 +146,8 @@ pub fn Controller.advance(edit self, now: MonotonicTime) {
       none => @payload == was.plan.end()
     }
   }
+
+  claim @armed == old @armed
 
   // Each step takes effect at the time that its preview gave, neither sooner nor later.
   claim if old @run is some(was) {

@@ -1,25 +1,72 @@
 // Turns a request's datagram into its reply.
-import ./controller { CommandRefusal, Controller, Ticket }
+part proofs/protocol
+
+import ./controller { Armed, CommandRefusal, Controller, Ticket }
 import ./layout { Layout }
 import ./notation { hyphenated, seconds }
 import ./payload { Refusal }
-import ./preview { preview_lines }
+import ./preview { is_exact_preview, names, preview_lines }
 import ./recovery { RecoveryRefusal }
-import ./request { Request, parse_request }
+import ./request { Message, Request, parse_message }
 import ./telemetry
 
-// Returns none for a datagram that doesn't begin with a number. No reply begins with one, so two
-// servers can't keep answering each other.
+// The reply gives the ticket in its first line, and exactly previews that ticket's plan.
+pub spec fn is_preview_of(reply: [u8], tag: [u8], armed: Armed) -> Bool {
+  lines = reply.parts('\n')
+  lines.first() == "ok " + tag + " armed " + signed_decimal(Int(armed.ticket))
+    and is_exact_preview(lines, armed.plan)
+}
+
+// These are the reply's lines, after its first.
+pub spec fn has_body(reply: [u8], lines: [Text]) -> Bool {
+  parts = reply.parts('\n')
+  parts.size > 0 and parts[1..] == lines.map(line => line.bytes) + [[]]
+}
+
+// The plan is running, or has run to its end.
+pub spec fn has_started(controller: Controller, armed: Armed, now: MonotonicTime) -> Bool {
+  match controller.run {
+    some(run) => run.ticket == armed.ticket and run.plan == armed.plan and run.began == now
+    none => controller.payload == armed.plan.end()
+  }
+}
+
+// Returns none for a datagram that's ignored.
 pub fn answer(
   layout: Layout,
   edit controller: Controller,
   datagram: [u8],
   now: MonotonicTime,
 ) -> Text? {
-  words = (try datagram.utf8()).words().list()
-  tag = try words.first()
-  _ = try tag.to_u64()
-  request = parse_request(words[1..]) else return "error {tag} bad-request\n"
+  spec message = parse_message(datagram)
+  spec was = old controller
+
+  // An order that's possible gets a ticket and a preview, and that ticket stands for that plan.
+  claim if message is some(Message { tag, request: some(:arm(order)) }) {
+    result is some(reply)
+      and if controller.run is none and order.is_possible(controller.payload) {
+        controller.armed_for(order) is some(armed)
+          and controller.armed_as(armed.ticket) == armed
+          and is_preview_of(reply, tag, armed)
+          and has_body(reply, preview_lines(layout, armed.plan, controller.warmup))
+      } else {
+        reply.starts_with("error ")
+      }
+  }
+
+  claim controller.honors_tickets_of(was)
+
+  // Executing an armed ticket starts its plan. Nothing else starts one, or changes an idle payload.
+  claim if message?.request is some(:execute(ticket)) and was.armed_as(ticket) is some(armed) {
+    has_started(controller, armed, now)
+  } else if was.run is some(run) {
+    controller.run is none or controller.run?.plan == run.plan
+  } else {
+    controller.run is none and controller.payload == was.payload
+  }
+
+  Message { tag, request: parsed } = try parse_message(datagram)
+  request = parsed else return "error {tag} bad-request\n"
   controller.advance(now)
   lines = carry_out(layout, edit controller, request, now) catch e {
     reason = match e {
@@ -31,6 +78,24 @@ pub fn answer(
     return "error {tag} {hyphenated(reason)}\n"
   }
 
+  reply = ok_reply(tag, lines)
+  proof if request is :arm(order) and controller.armed_for(order) is some(armed) {
+    reply_shows_preview(reply, tag, lines, armed)
+  }
+
+  reply
+}
+
+fn ok_reply(tag: Str, lines: [Text]) -> Text {
+  claim if not tag.has('\n') and lines.size > 0 and are_lines(lines) {
+    result.parts('\n')
+      == ["ok " + tag.bytes + " " + lines[0].bytes] + lines[1..].map(line => line.bytes) + [[]]
+  }
+
+  proof if not tag.has('\n') and lines.size > 0 and are_lines(lines) {
+    framed_lines_split("ok " + tag.bytes + " ", lines)
+  }
+
   "ok {tag} {lines.join("\n")}\n"
 }
 
@@ -40,6 +105,17 @@ fn carry_out(
   request: Request,
   now: MonotonicTime,
 ) -> List<Text> {
+  claim controller.honors_tickets_of(old controller)
+  claim if request is :arm(order) {
+    succeeds == (controller.run is none and order.is_possible(controller.payload))
+      and if succeeds {
+        controller.armed_for(order) is some(armed)
+          and controller.armed_as(armed.ticket) == armed
+          and is_armed_reply(result, armed)
+          and result[1..] == preview_lines(layout, armed.plan, controller.warmup)
+      }
+  }
+
   match request {
     :status => {
       [activity(controller, now)] + telemetry.channel_lines(layout, controller.payload)

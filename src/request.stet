@@ -11,7 +11,28 @@ pub type Request =
   | execute(Ticket)
   | cancel(Ticket)
 
-pub fn parse_request(words: [Str]) -> Request? {
+// The tag is the sender's number, which the reply repeats. There's no request if it's malformed.
+pub data Message { tag: Str, request: Request? }
+
+// Returns none for a datagram that doesn't begin with a number. No reply begins with one, so two
+// servers can't keep answering each other.
+pub fn parse_message(datagram: [u8]) -> Message? {
+  claim if result is some(message) { not message.tag.has('\n') }
+
+  words = (try datagram.utf8()).words().list()
+  tag = try words.first()
+  _ = try tag.to_u64()
+  Message { tag, request: parse_request(words[1..]) }
+}
+
+fn parse_request(words: [Str]) -> Request? {
+  // A ticket is read back as it was printed.
+  claim every ticket: Size {
+    if words.size == 2 and words[0] == "execute" and words[1] == signed_decimal(ticket) {
+      result is some(:execute(found)) and Int(found) == ticket
+    }
+  }
+
   match words {
     ["status"] => :status
     ["hardware"] => :hardware
