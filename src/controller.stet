@@ -68,6 +68,10 @@ pub spec fn Controller.armed_for(self, order: Order) -> Armed? {
   @armed.first_where(armed => armed.order == order)
 }
 
+pub spec fn Controller.has_steps_left(self) -> Bool {
+  if @run is some(run) { run.taken < run.plan.steps.size }
+}
+
 // No ticket that had been given out has gained a plan, or changed its plan.
 pub spec fn Controller.honors_tickets_of(self, earlier: Controller) -> Bool {
   @next_ticket >= earlier.next_ticket and every armed in @armed {
@@ -147,7 +151,7 @@ pub fn Controller.advance(edit self, now: MonotonicTime) {
     }
   }
 
-  claim @armed == old @armed
+  claim @armed == old @armed and @has_steps_left()
 
   // Each step takes effect at the time that its preview gave, neither sooner nor later.
   claim if old @run is some(was) {

@@ -9,6 +9,9 @@ pub type Plan { pub readonly steps: List<Step>, pub readonly states: List<Payloa
   claim @states.size == @steps.size + 1
   claim every at, step in @steps { @states[at].after(step) == @states[at + 1] }
   claim every state in @states { state.size() == @states[0].size() }
+  claim every station: Size {
+    @states[@steps.size].has_channel(station) == @states[0].has_channel(station)
+  }
 
 pub fn Plan.new(start: Payload) -> Plan { Plan { steps: [], states: [start] } }
 

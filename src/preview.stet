@@ -62,6 +62,7 @@ fn service_line(plan: Plan) -> Text {
 }
 
 fn reroute_line(layout: Layout, plan: Plan, channel: Size) -> Text {
+  proved require plan.start().has_channel(channel) and plan.end().has_channel(channel)
   claim is_about(result, "reroute", channel) and not result.has('\n')
 
   name = channel_and_customer(layout, channel)

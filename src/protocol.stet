@@ -65,6 +65,9 @@ pub fn answer(
     controller.run is none and controller.payload == was.payload
   }
 
+  // The exceptions are running out of tickets, and a layout that isn't this payload's.
+  claim never panics except [Controller.arm, telemetry.channel_and_customer]
+
   Message { tag, request: parsed } = try parse_message(datagram)
   request = parsed else return "error {tag} bad-request\n"
   controller.advance(now)
@@ -105,6 +108,7 @@ fn carry_out(
   request: Request,
   now: MonotonicTime,
 ) -> List<Text> {
+  proved require controller.has_steps_left()
   claim controller.honors_tickets_of(old controller)
   claim if request is :arm(order) {
     succeeds == (controller.run is none and order.is_possible(controller.payload))
@@ -142,6 +146,8 @@ fn carry_out(
 }
 
 fn progress(controller: Controller, ticket: Ticket, now: MonotonicTime) -> Text {
+  proved require controller.has_steps_left()
+
   match controller.progress(ticket) {
     :running => activity(controller, now)
     :done => "done {Int(ticket)}"
@@ -150,6 +156,9 @@ fn progress(controller: Controller, ticket: Ticket, now: MonotonicTime) -> Text 
 }
 
 fn activity(controller: Controller, now: MonotonicTime) -> Text {
+  proved require controller.has_steps_left()
+  claim never panics
+
   run = controller.run else return "idle"
   times = run.plan.schedule(controller.warmup)
   left = times[times.size - 1] - (now - run.began)

@@ -10,6 +10,8 @@ pub fn channel_lines(layout: Layout, payload: Payload) -> List<Text> {
 }
 
 fn channel_line(layout: Layout, payload: Payload, channel: Size) -> Text {
+  proved require payload.has_channel(channel)
+
   "{channel_and_customer(layout, channel)} {channel_state(payload, channel)}"
 }
 
@@ -24,6 +26,7 @@ pub fn channel_and_customer(layout: Layout, channel: Size) -> Text {
 
 // Such as "A4 0.95dB in-service".
 pub fn channel_state(payload: Payload, channel: Size) -> Text {
+  proved require payload.has_channel(channel)
   claim not result.has('\n')
 
   path = path_of(payload, channel)
@@ -51,6 +54,8 @@ fn switch_state(payload: Payload, switch: Switch) -> Text {
 }
 
 pub fn trace_lines(layout: Layout, payload: Payload, channel: Size) -> List<Text> {
+  proved require payload.has_channel(channel)
+
   path = path_of(payload, channel)
   var lines: List<Text> = [channel_line(layout, payload, channel)]
   for hop in path.input { lines.push(hop_line(:input, hop)) }
@@ -69,6 +74,8 @@ fn hop_line(side: Side, hop: Hop) -> Text {
 }
 
 fn path_end(payload: Payload, path: SignalPath) -> Text {
+  proved require path.input.size > 0
+
   end = path.output.last() else path.input[path.input.size - 1]
   if end.exit is :amplifier { return "amplifier {amplifier_name(end.station)}" }
   match (path.amplifier(), payload.has_channel(end.station)) {
