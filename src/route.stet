@@ -21,6 +21,10 @@ pub spec fn are_set(settings: [Setting], payload: Payload) -> Bool {
   every setting in settings { payload.position_of(setting.switch) == setting.position }
 }
 
+pub spec fn are_on(settings: [Setting], payload: Payload) -> Bool {
+  every setting in settings { setting.switch.station < payload.size() }
+}
+
 pub spec fn Route.uses(self, switch: Switch) -> Bool {
   any setting in @settings { setting.switch == switch }
 }
@@ -169,7 +173,9 @@ pub fn Setting.is_made(self, payload: Payload) -> Bool { payload.position(@switc
 
 // Whether the switches already lead this way.
 pub fn Route.is_made(self, payload: Payload) -> Bool {
+  proved require are_on(@settings, payload)
   claim result == are_set(@settings, payload)
+  claim never panics
 
   @settings.all(setting => setting.is_made(payload))
 }

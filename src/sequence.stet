@@ -7,7 +7,7 @@ import ./channel {
 import ./payload { Payload, Step, Switch, does_just }
 import ./plan { Plan }
 import ./ring { Position }
-import ./route { Route, Setting, are_set, route_decides_path }
+import ./route { Route, Setting, are_on, are_set, route_decides_path }
 import ./search { all_agree }
 
 // A plan that's on its way to setting all of the routes.
@@ -97,10 +97,7 @@ fn Moves.move_channels(edit self) {
   claim terminates
 
   proof heads_for_itself(@routes, @plan.end())
-  var waiting = @routes.filter(route => {
-    not (route.is_made(@plan.end()) and is_in_service(@plan.end(), route.channel))
-  })
-
+  var waiting = unfinished(@routes, @plan.end())
   prove every route in @routes { are_on(route.settings, @plan.start()) }
   while next_to_move(@plan.end(), waiting) is some(at) {
     invariant @continues(old self)
@@ -114,6 +111,15 @@ fn Moves.move_channels(edit self) {
     proof finished_routes_stay(@routes, before, @plan.end())
     proof heads_on(@routes, old @plan.end(), before, @plan.end())
   }
+}
+
+fn unfinished(routes: [Route], payload: Payload) -> List<Route> {
+  proved require every route in routes { are_on(route.settings, payload) }
+  claim every route in result { routes.has(route) }
+  claim every route in routes { result.has(route) or is_finished(route, payload) }
+  claim never panics
+
+  routes.filter(route => not (route.is_made(payload) and is_in_service(payload, route.channel)))
 }
 
 // A channel that's left out may have been muted so that a switch could turn.

@@ -6,10 +6,6 @@ spec fn is_wanted(routes: [Route], switch: Switch, position: Position?) -> Bool 
   }
 }
 
-spec fn are_on(settings: [Setting], payload: Payload) -> Bool {
-  every setting in settings { setting.switch.station < payload.size() }
-}
-
 spec fn are_warm(routes: [Route], payload: Payload) -> Bool {
   every route in routes {
     payload.amplifiers.get(route.amplifier) is some(amplifier) and amplifier.is_warm()
