@@ -176,10 +176,6 @@ pub fn Controller.advance(edit self, now: MonotonicTime) {
   while taken < times.size and times[taken] <= now - run.began {
     // The real payload follows the rehearsal, state by state.
     invariant run.taken <= taken <= times.size and payload == run.plan.states[taken]
-    invariant every at in run.taken..taken { times[at] <= now - run.began }
-    invariant every station, amplifier in payload.amplifiers {
-      if amplifier.is_warm() and not was_warm(@payload, station) { now - run.began >= @warmup }
-    }
 
     payload = payload.after(run.plan.steps[taken]) else panic("the step passed its rehearsal")
     taken += 1

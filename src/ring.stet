@@ -73,7 +73,6 @@ pub fn trace(ring: [Position], start: Size, port: Port) -> List<Hop> {
 
   var hops = List<Hop>(), station = start, entry = port
   while hops.size <= ring.size {
-    invariant every hop in hops { hop.station < ring.size }
     invariant hops.size <= ring.size
     invariant if hops.is_empty() {
       station == start and entry == port

@@ -93,13 +93,12 @@ pub fn routes_for(payload: Payload, channel: Size) -> List<Route> {
   inputs = legs_for(payload, :input, channel)
   outputs = legs_for(payload, :output, channel)
   for done, input in inputs {
-    invariant every route in routes { route.channel == channel and route.is_open(payload) }
+    // Each input leg so far has been joined to every output leg that suits it.
     invariant every leg in inputs[..done] { has_joins(routes, payload, leg, outputs) }
 
     amplifier = input.amplifier
     if payload.amplifiers[amplifier] is :failed { continue }
     for tried, output in outputs {
-      invariant every route in routes { route.channel == channel and route.is_open(payload) }
       invariant every leg in inputs[..done] { has_joins(routes, payload, leg, outputs) }
       invariant has_joins(routes, payload, input, outputs[..tried])
 

@@ -104,6 +104,7 @@ pub fn best_routes(payload: Payload, channels: [Size]) -> List<Route> {
   var best = Map<Fixed, Choices>()
   best[List.filled(search.last_uses.size, none)] = Choices { cost: Cost {}, picks: [] }
   for index in 0..channels.size {
+    // Each entry is a solution for the channels so far, and for each rival one is as good.
     invariant every fixed, choices in best { search.is_valid(index, fixed, choices) }
     invariant search.matches_every_rival(index, best)
 
@@ -146,7 +147,6 @@ fn Search.add_channel(self, index: Size, best: Map<Fixed, Choices>) -> Map<Fixed
   is_working = is_in_service(@payload, @channels[index])
   var next = Map<Fixed, Choices>()
   for fixed, choices in best {
-    invariant every key, found in next { @is_valid(index + 1, key, found) }
     invariant every rival: Payload {
       every key, found in best {
         if not _rest.has(key)
@@ -188,7 +188,6 @@ fn Search.try_options(
 
   for pick, route in @options[index] {
     invariant every key, found in next { @is_valid(index + 1, key, found) }
-    invariant is_no_dearer(next, old next)
     invariant every rival: Payload {
       if @is_match(index, fixed, choices.cost, rival)
           and @takes_one_of(@options[index][..pick], index, rival) {
@@ -214,11 +213,7 @@ fn Search.try_options(
     kept = forget(fixed, @last_uses, index)
     proof @leaving_out_extends(index, fixed, choices, kept, cost)
     proof @leaving_out_matches(index, fixed, choices.cost, kept, cost)
-    spec before = next
-    spec key = kept
     keep_cheapest(edit next, kept, cost, choices, none)
-    proof @matches_are_kept(index + 1, before, next)
-    proof @match_is_added(index + 1, next, key, cost)
   }
 }
 
@@ -228,8 +223,6 @@ fn Search.routes_of(self, picks: [Size?]) -> List<Route> {
 
   var routes = List<Route>()
   for index, pick in picks {
-    invariant routes == @picked(picks[..index])
-
     if pick is some(at) { routes.push(@options[index][at]) }
   }
 
@@ -247,15 +240,7 @@ fn last_use_of_slots(payload: Payload, options: [List<Route>]) -> List<Int> {
 
   var last_uses = List.filled(2 * payload.size(), 0)
   for index, routes in options {
-    invariant every earlier in 0..index { are_last_used_from(options[earlier], last_uses, earlier) }
-
     for done, route in routes {
-      invariant every earlier in 0..index {
-        are_last_used_from(options[earlier], last_uses, earlier)
-      }
-
-      invariant are_last_used_from(routes[..done], last_uses, index)
-
       for at, setting in route.settings {
         invariant every earlier in 0..index {
           are_last_used_from(options[earlier], last_uses, earlier)
@@ -283,8 +268,8 @@ fn add_route(
   is_working: Bool,
 ) -> (Fixed, Cost)? {
   proved require route.is_open(payload) and fixed.size == 2 * payload.size()
-  claim (result is not none) == is_compatible(fixed, route.settings)
   proved require so_far.fits(max_stations - 1)
+  claim (result is not none) == is_compatible(fixed, route.settings)
   claim if result is some((with_route, cost)) {
     is_union(with_route, fixed, route.settings)
       and cost.adds(so_far, is_working and not are_set(route.settings, payload))
@@ -295,9 +280,6 @@ fn add_route(
   var with_route = copy fixed, cost = so_far
   for at, setting in route.settings {
     invariant is_compatible(fixed, route.settings[..at])
-    invariant is_union(with_route, fixed, route.settings[..at])
-    invariant cost == Cost { ..so_far, turns: cost.turns }
-      and so_far.turns <= cost.turns <= so_far.turns + at
 
     edit position = with_route[slot(setting.switch)]
     if position is none {

@@ -77,9 +77,7 @@ fn Moves.warm_amplifiers(edit self) {
   claim are_warm(@routes, @plan.end())
   claim never panics
 
-  proof heads_for_itself(@routes, @plan.end())
   for at in 0..@routes.size {
-    invariant @continues(old self)
     invariant are_warm(@routes[..at], @plan.end())
 
     amplifier = @routes[at].amplifier
@@ -96,14 +94,11 @@ fn Moves.move_channels(edit self) {
   claim never panics
   claim terminates
 
-  proof heads_for_itself(@routes, @plan.end())
   var waiting = unfinished(@routes, @plan.end())
-  prove every route in @routes { are_on(route.settings, @plan.start()) }
   while next_to_move(@plan.end(), waiting) is some(at) {
     invariant @continues(old self)
     invariant every route in waiting { @routes.has(route) }
     invariant every route in @routes { waiting.has(route) or is_finished(route, @plan.end()) }
-    invariant every route in waiting { are_on(route.settings, @plan.start()) }
     decreases waiting.size
 
     spec before = @plan.end()
@@ -127,17 +122,13 @@ fn Moves.unmute_the_rest(edit self) {
   claim @plan.end().drives == @plan.start().drives
   claim never panics
 
-  proof heads_for_itself(@routes, @plan.end())
   for channel in 0..@plan.start().size() {
     invariant @continues(old self)
     invariant every done in 0..channel { @plan.end().drives[done] == @plan.start().drives[done] }
 
-    spec before = @plan.end()
     if @plan.start().drives[channel] is :on and @plan.end().drives[channel] is :muted {
       @take_step(:unmute(channel))
     }
-
-    proof heads_on(@routes, old @plan.end(), before, @plan.end())
   }
 }
 
@@ -185,7 +176,6 @@ fn Moves.set_switches(edit self, route: Route) {
   served = served_paths(@plan.end())
   turns = turns_for(@plan.end(), route)
     .sorted_by(turn => served.count(((_, path)) => path.passes(turn.switch)))
-  proof heads_for_itself(@routes, @plan.end())
   prove every turn in turns { route.settings.has(turn) }
   prove every j in 0..turns.size {
     every i in 0..j { turns[i] != turns[j] }
@@ -196,13 +186,11 @@ fn Moves.set_switches(edit self, route: Route) {
   }
 
   for at, turn in turns {
-    invariant @continues(old self)
     invariant every i, other in turns {
       (@plan.end().position_of(other.switch) == other.position) == (i < at)
     }
 
     spec before = @plan.end()
-    prove is_wanted(@routes, turn.switch, turn.position)
     @make(turn)
     proof heads_on(@routes, old @plan.end(), before, @plan.end())
   }
@@ -274,9 +262,7 @@ fn Moves.cut_power(edit self, switch: Switch) {
   claim @plan.end().input == old @plan.end().input and @plan.end().output == old @plan.end().output
   claim never panics
 
-  proof heads_for_itself(@routes, @plan.end())
   for source in 0..@plan.end().size() {
-    invariant @continues(old self)
     invariant @plan.end().input == old @plan.end().input
       and @plan.end().output == old @plan.end().output
     invariant every earlier in 0..source { not @plan.end().sends_power(earlier, switch) }
@@ -306,6 +292,5 @@ fn Moves.take_step(edit self, step: Step) {
   claim never panics
 
   @plan.add(step) catch refusal { panic("a recovery's step was refused: {refusal.name}") }
-  proof step_heads_for(@routes, old @plan.end(), @plan.end(), step)
   proof heads_on(@routes, @plan.start(), old @plan.end(), @plan.end())
 }

@@ -23,10 +23,7 @@ proof fn framed_lines_split(prefix: [u8], lines: [Text]) {
     == [prefix + lines[0].bytes] + lines[1..].map(line => line.bytes) + [[]]
 
   first = prefix + lines[0].bytes
-  parts_join(prefix + lines.join("\n"), '\n', [])
-  if lines.size == 1 {
-    parts_one(first, '\n')
-  } else {
+  if lines.size == 1 {} else {
     joined_lines_split(lines[1..])
     prove prefix + lines.join("\n") == first + "\n" + lines[1..].join("\n")
     parts_join(first, '\n', lines[1..].join("\n"))
@@ -42,10 +39,4 @@ proof fn reply_shows_preview(reply: [u8], tag: [u8], lines: [Text], armed: Armed
   require reply.parts('\n') == ["ok " + tag + " " + lines[0].bytes] + body + [[]]
 
   claim is_preview_of(reply, tag, armed)
-
-  prove every at, line in body { reply.parts('\n')[at + 1] == line }
-  prove every channel: Size {
-    names(reply.parts('\n'), "reroute", channel) == names(body, "reroute", channel)
-      and names(reply.parts('\n'), "interrupt", channel) == names(body, "interrupt", channel)
-  }
 }

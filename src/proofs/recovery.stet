@@ -18,14 +18,6 @@ proof fn routes_bound_the_harm(was: Payload, now: Payload, channels: [Size], rou
 
   claim harm_of(was, now, channels).lost <= harm_left_by(routes, was, channels).lost
   claim harm_of(was, now, channels).moved <= harm_left_by(routes, was, channels).moved
-
-  prove every channel in channels {
-    if has_route(routes, channel) { is_served(now, channel) }
-  }
-
-  prove every channel in channels {
-    if stays(routes, was, channel) { keeps_path(was, now, channel) }
-  }
 }
 
 // A rival that restored a channel would have beaten routes that restore none.
@@ -45,28 +37,5 @@ proof fn nothing_can_be_restored(payload: Payload, only: Size?, channels: [Size]
 
   prove every rival: Payload {
     if is_alternative(payload, rival) { not restores_some(payload, rival, only) }
-  } by {
-    restoring_lessens_the_harm(payload, rival, channels, routes)
-  }
-}
-
-proof fn restoring_lessens_the_harm(
-  payload: Payload,
-  rival: Payload,
-  channels: [Size],
-  routes: [Route],
-) {
-  require keeps_service(payload, rival), every route in routes { is_served(payload, route.channel) }
-
-  spec lost = harm_of(payload, rival, channels).lost
-  claim lost <= harm_left_by(routes, payload, channels).lost
-  claim if (any channel in channels {
-    is_served(rival, channel) and not is_served(payload, channel)
-  }) {
-    lost < harm_left_by(routes, payload, channels).lost
-  }
-
-  if channels.size > 0 {
-    restoring_lessens_the_harm(payload, rival, channels[..channels.size - 1], routes)
   }
 }

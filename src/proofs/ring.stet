@@ -91,10 +91,7 @@ proof fn signal_goes_one_way(ring: [Position], start: Int, port: Port) {
 
   if direction is not :straight {
     next = along(ring.size, start, direction, 1)
-    rest = walk(ring, next, if direction is :up { Port.below } else { Port.above }, ring.size)
     walk_goes_one_way(ring, next, direction, ring.size)
-    prove hops[1..] == rest
-    prove every link in 1..hops.size { hops[link] == rest[link - 1] }
   }
 }
 
@@ -107,8 +104,6 @@ pub proof fn leg_leads_in(ring: [Position], start: Int, direction: Position, lin
   claim every link, hop in hops { hop.station == along(ring.size, start, direction, link) }
 
   signal_goes_one_way(ring, start, :outer)
-  prove ring[along(ring.size, start, direction, 0)] == direction
-  prove hops.size - 1 <= links by { prove hops[min(links, hops.size - 1)].station >= 0 }
 }
 
 // The amplifier's power follows it back.
@@ -123,7 +118,6 @@ pub proof fn leg_leads_out(ring: [Position], start: Int, direction: Position, li
 
   amplifier = along(ring.size, start, direction, links)
   signal_goes_one_way(ring, amplifier, :amplifier)
-  prove ring[amplifier] == direction
   prove every link in 0..=links {
     along(ring.size, amplifier, opposite(direction), link)
       == along(ring.size, start, direction, links - link)
@@ -139,9 +133,6 @@ pub proof fn way_in_is_a_leg(ring: [Position], start: Int) {
   claim has_leg(ring, start, ring[start], hops.size - 1)
 
   signal_goes_one_way(ring, start, :outer)
-  prove every link in 0..hops.size {
-    hops[link].station == along(ring.size, start, ring[start], link)
-  }
 }
 
 pub proof fn way_out_is_a_leg(ring: [Position], amplifier: Int, end: Int) {

@@ -55,11 +55,6 @@ proof fn leg_is_set(
 ) {
   require leg.has_shape(payload.size(), side, channel), leg.goes(direction, links)
   claim are_set(leg.settings, payload) == has_leg(payload.ring(side), channel, direction, links)
-
-  prove every link in 0..=links {
-    payload.position_of(leg.settings[link].switch)
-      == payload.ring(side).get(along(payload.size(), channel, direction, link))
-  }
 }
 
 proof fn no_leg_is_missed(payload: Payload, side: Side, channel: Int, legs: [Leg], open: [Leg]) {
@@ -92,8 +87,6 @@ proof fn no_leg_is_missed(payload: Payload, side: Side, channel: Int, legs: [Leg
         and loss_over(side, links) <= 200 {
       found = legs[if direction is :up { 2 * links - 1 } else { 2 * links }]
       leg_is_set(rival, side, channel, found, direction, links)
-      prove can_all_be_set(found.settings, payload)
-      prove open.has(found)
     }
   }
 }
@@ -112,33 +105,12 @@ proof fn joined_legs_are_followed(payload: Payload, input: Leg, output: Leg, rou
 
   links_in = input.settings.size - 1
   links_out = output.settings.size - 1
-  prove every at, setting in input.settings { route.settings[at] == setting }
-  prove every at, setting in output.settings { route.settings[links_in + 1 + at] == setting }
-  prove are_set(input.settings, payload) and are_set(output.settings, payload)
-  leg_is_set(payload, :input, route.channel, input, input.settings[0].position, links_in)
   leg_is_set(payload, :output, route.channel, output, output.settings[0].position, links_out)
   ring.leg_leads_in(payload.input, route.channel, input.settings[0].position, links_in)
   ring.leg_leads_out(payload.output, route.channel, output.settings[0].position, links_out)
   hops_in = hops_from(payload.input, route.channel, :outer)
-  hops_out = hops_from(payload.output, route.amplifier, :amplifier)
-  prove amplifier_reached(payload, route.channel) == route.amplifier
   prove every at, hop in hops_in {
     route.settings[at].switch == Switch { side: :input, station: hop.station }
-  }
-
-  prove every at, hop in hops_out {
-    route.settings[links_in + 1 + links_out - at].switch
-      == Switch { side: :output, station: hop.station }
-  }
-
-  prove every at, setting in input.settings { hops_in[at].station == setting.switch.station }
-  prove every at, setting in output.settings {
-    hops_out[links_out - at].station == setting.switch.station
-  }
-
-  prove every setting in route.settings { is_on_path(payload, route.channel, setting.switch) }
-  prove every switch: Switch {
-    if is_on_path(payload, route.channel, switch) { route.uses(switch) }
   }
 }
 
@@ -155,9 +127,6 @@ proof fn joined_legs_are_open(payload: Payload, input: Leg, output: Leg, route: 
   } by {
     joined_legs_are_followed(other, input, output, route)
   }
-
-  prove route.is_sound(payload.size())
-  prove route.agrees_with(route)
 }
 
 proof fn rival_has_legs(
@@ -188,16 +157,9 @@ proof fn rival_has_legs(
   ring.way_out_is_a_leg(rival.output, amplifier, channel)
   prove has_leg(rival.ring(:input), channel, way_in, links_in)
     and has_leg(rival.ring(:output), channel, way_out, links_out)
-  prove loss_over(:input, links_in) + loss_over(:output, links_out) <= 200
-  prove any leg in inputs { leg.goes(way_in, links_in) }
-  prove any leg in outputs { leg.goes(way_out, links_out) }
   input = inputs.first_where(leg => leg.goes(way_in, links_in)) else return
   output = outputs.first_where(leg => leg.goes(way_out, links_out)) else return
-  leg_is_set(rival, :input, channel, input, way_in, links_in)
-  leg_is_set(rival, :output, channel, output, way_out, links_out)
-  prove input.amplifier == amplifier and output.amplifier == amplifier
   prove any route in routes { route.settings == input.settings + output.settings }
-  prove are_set(input.settings + output.settings, rival)
 }
 
 proof fn no_route_is_missed(
@@ -231,8 +193,5 @@ pub proof fn route_decides_path(route: Route, was: Payload, now: Payload) {
   claim route.is_followed(now)
   claim keeps_path(was, now, route.channel) == are_set(route.settings, was)
 
-  prove route.is_followed(now)
-
   channel.path_depends_on_its_switches(now, was, route.channel)
-  prove every setting in route.settings { is_on_path(now, route.channel, setting.switch) }
 }

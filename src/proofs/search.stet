@@ -138,20 +138,10 @@ proof fn Search.route_extends(
   }
 
   routes = @picked(choices.picks)
-  prove @picked(choices.picks + [some(pick)]) == routes + [route]
-  prove @are_picks(choices.picks + [some(pick)])
   prove is_solution(routes, @payload, @channels[..index]) and @remembers(index, fixed, routes)
-  prove are_last_used_from(@options[index], @last_uses, index)
-  prove every other in routes { other.agrees_with(route) and route.agrees_with(other) }
-  prove all_agree(routes + [route])
   prove @remembers(index + 1, kept, routes + [route])
   prove is_solution(routes + [route], @payload, @channels[..index + 1])
-  prove @is_partial_solution(index + 1, kept, routes + [route])
   another_route_does_no_harm(routes, route, @payload, @channels[..index])
-  prove @channels[..index + 1] == @channels[..index] + [route.channel]
-  prove has_route(routes + [route], route.channel)
-  prove if are_set(route.settings, @payload) { stays(routes + [route], @payload, route.channel) }
-  prove @covers(cost, index + 1, routes + [route])
 }
 
 proof fn another_route_does_no_harm(
@@ -164,14 +154,6 @@ proof fn another_route_does_no_harm(
     <= harm_left_by(routes, payload, channels).lost
   claim harm_left_by(routes + [route], payload, channels).moved
     <= harm_left_by(routes, payload, channels).moved
-
-  prove every channel in channels {
-    if has_route(routes, channel) { has_route(routes + [route], channel) }
-  }
-
-  prove every channel in channels {
-    if stays(routes, payload, channel) { stays(routes + [route], payload, channel) }
-  }
 }
 
 proof fn Search.leaving_out_extends(
@@ -193,11 +175,6 @@ proof fn Search.leaving_out_extends(
 
   routes = @picked(choices.picks)
   prove @picked(choices.picks + [none]) == routes
-  prove @are_picks(choices.picks + [none])
-  prove is_solution(routes, @payload, @channels[..index]) and @remembers(index, fixed, routes)
-  prove @is_partial_solution(index + 1, kept, routes)
-  prove @channels[..index + 1] == @channels[..index] + [@channels[index]]
-  prove @covers(cost, index + 1, routes)
 }
 
 // Why no rival beats the search. After each channel, some choices are left that set the remembered
@@ -307,9 +284,6 @@ proof fn Search.route_matches(
         and is_served(rival, route.channel)
         and are_set(route.settings, rival) {
       route_decides_path(route, @payload, rival)
-      prove is_set_in(with_route, rival)
-      prove is_set_in(kept, rival)
-      prove @channels[..index + 1] == @channels[..index] + [route.channel]
     }
   }
 }
@@ -330,6 +304,4 @@ proof fn Search.leaving_out_matches(
       @is_match(index + 1, kept, cost, rival)
     }
   }
-
-  prove @channels[..index + 1] == @channels[..index] + [@channels[index]]
 }

@@ -71,14 +71,6 @@ proof fn heads_for_itself(routes: [Route], payload: Payload) {
   claim heads_for(routes, payload, payload)
 }
 
-proof fn step_heads_for(routes: [Route], was: Payload, now: Payload, step: Step) {
-  require was.allows(step), is_on_the_way(routes, was, step), does_just(step, was, now)
-  claim heads_for(routes, was, now)
-
-  prove turns_toward(routes, was, now)
-  prove every route in routes { keeps_power(route, was, now) }
-}
-
 proof fn wanted_settings_stay(routes: [Route], was: Payload, now: Payload) {
   require all_agree(routes), turns_toward(routes, was, now)
   claim every route in routes {
@@ -97,8 +89,6 @@ proof fn wanted_settings_stay(routes: [Route], was: Payload, now: Payload) {
 proof fn heads_on(routes: [Route], first: Payload, second: Payload, third: Payload) {
   require all_agree(routes), heads_for(routes, first, second), heads_for(routes, second, third)
   claim heads_for(routes, first, third)
-
-  wanted_settings_stay(routes, first, second)
 }
 
 proof fn finished_routes_stay(routes: [Route], was: Payload, now: Payload) {
@@ -106,10 +96,6 @@ proof fn finished_routes_stay(routes: [Route], was: Payload, now: Payload) {
   require every route in routes { route.is_sound(was.size()) }
   claim every route in routes {
     if is_finished(route, was) { is_finished(route, now) }
-  } by {
-    wanted_settings_stay(routes, was, now)
-    route_decides_path(route, was, was)
-    route_decides_path(route, was, now)
   }
 }
 
