@@ -1,8 +1,7 @@
 // What an operator can arm, and the plan that carries it out.
-import ./harm { keeps_service }
 import ./payload { Payload, Step }
 import ./plan { Plan }
-import ./recovery { can_recover, is_unbeaten, plan_recovery }
+import ./recovery { can_recover, is_recovery, plan_recovery }
 
 pub type Order = step(Step) | recover(only: Size?)
 
@@ -17,8 +16,7 @@ pub spec fn Order.is_carried_out_by(self, plan: Plan) -> Bool {
   opaque
   match self {
     :step(step) => plan.steps == [step]
-    :recover(only) =>
-      keeps_service(plan.start(), plan.end()) and is_unbeaten(plan.start(), plan.end(), only)
+    :recover(only) => is_recovery(plan, only)
   }
 }
 

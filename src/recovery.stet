@@ -46,24 +46,35 @@ pub spec fn is_unbeaten(was: Payload, now: Payload, only: Size?) -> Bool {
   }
 }
 
+pub spec fn cuts_only_whom_it_moves(plan: Plan) -> Bool {
+  every channel: Size {
+    if is_served(plan.start(), channel) and keeps_path(plan.start(), plan.end(), channel) {
+      every state in plan.states { is_served(state, channel) }
+    }
+  }
+}
+
+// A recovery never costs a customer a channel that was working, or cuts one that it doesn't move.
+// It leaves the same channels muted, and it's the best there is.
+pub spec fn is_recovery(plan: Plan, only: Size?) -> Bool {
+  keeps_service(plan.start(), plan.end())
+    and cuts_only_whom_it_moves(plan)
+    and plan.end().drives == plan.start().drives
+    and restores_some(plan.start(), plan.end(), only)
+    and is_unbeaten(plan.start(), plan.end(), only)
+}
+
 // Brings back the channels that are out of service, or `only` that one. A channel that an operator
 // has muted stays muted.
 pub fn plan_recovery(payload: Payload, only: Size?) -> Plan {
-  claim if succeeds { result.start() == payload }
-
-  // A recovery never costs a customer a channel that was working, or cuts one that it doesn't move.
-  claim if succeeds { keeps_service(payload, result.end()) }
+  claim if succeeds { result.start() == payload and result.has_no_detours() }
+  claim if succeeds { is_recovery(result, only) }
   claim if succeeds {
     every channel in result.interrupted() { result.rerouted().has(channel) }
   }
 
-  claim if succeeds { result.end().drives == payload.drives }
-  claim if succeeds { result.has_no_detours() }
-
-  // An operator gets a plan whenever a channel could be brought back, and it's the best there is.
+  // An operator gets a plan whenever a channel could be brought back.
   claim succeeds == can_recover(payload, only)
-  claim if succeeds { restores_some(payload, result.end(), only) }
-  claim if succeeds { is_unbeaten(payload, result.end(), only) }
   claim never panics
   claim terminates
 
@@ -94,12 +105,7 @@ pub fn plan_recovery(payload: Payload, only: Size?) -> Plan {
   }
 
   prove keeps_service(payload, plan.end())
-  prove every channel: Size {
-    if is_served(payload, channel) and keeps_path(payload, plan.end(), channel) {
-      every state in plan.states { is_served(state, channel) }
-    }
-  }
-
+  prove cuts_only_whom_it_moves(plan)
   prove is_alternative(payload, plan.end()) and restores_some(payload, plan.end(), only)
   proof routes_bound_the_harm(payload, plan.end(), channels, routes)
   plan
