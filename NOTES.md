@@ -20,6 +20,8 @@
    however often my datagram arrives.
 5. A recovery never costs me a channel that was working.
 6. A recovery brings back as many channels as it can, and disturbs as few working ones as it can.
+7. A jammed switch never turns.
+8. An amplifier transmits only after its whole warmup.
 
 ## Other rules
 - A transmitting amplifier counts as power in the output ring even if nothing drives it. An unmuted

@@ -94,24 +94,60 @@ The reasons for an error are `bad-request`, `no-such-unit`, `already-so`, `switc
 
 ## How sure it is
 
-**Proved,** for every ring and every order:
-- A switch never turns while an unmuted channel or a transmitting amplifier sends power through it.
+**Proved,** for every ring, every state of the payload and every order:
+
+*The hardware*
+- A switch never turns while an unmuted channel or a transmitting amplifier sends power through it,
+  or while it's jammed. Only `unjam` frees it.
 - An amplifier never transmits unless its output reaches an antenna or a dummy load.
-- A plan's list of rerouted channels is exactly those whose paths differ between its start and its
-  end. Its list of interrupted ones is exactly those that are in service at its start, and out at
-  some point. Deciding what's in service, and printing the lists, are only tested.
+- An amplifier transmits only once it's warm. Only `warm` makes it so, and never sooner than a whole
+  warmup after the `execute`.
+- A step changes just the unit that it names. Unless a plan is running, a manual order is armed
+  exactly when it's safe and would change something.
+- A channel counts as in service exactly when "The payload" above says so, with the losses given
+  there. Any other condition that it's given is true of it.
+
+*A preview*
+- The reply to `arm` has a `reroute` line for just the channels whose paths change at any point of
+  the plan. It has an `interrupt` line for just those that are in service at its start, and out at
+  some point.
+- An outage is the total time of the steps during which the channel is out, or `indefinitely` if the
+  plan leaves it out. Each step takes the time given above, and takes effect when it's due.
+- The ticket in that reply stands for that plan and no other. Executing it starts that plan, at most
+  once, and nothing else starts one.
 - An armed plan is never out of date. Only a running plan changes the payload, which passes only
   through the states that were previewed.
-- A ticket starts its plan at most once. A plan can't be canceled once a step has taken effect.
+- A plan can be canceled until one of its steps has taken effect, and not after.
 
-**Checked on every recovery,** before it's offered: it drops no working channel, and interrupts none
-that it doesn't reroute.
+*A recovery*
+- Unless a plan is running, one is armed exactly when some setting of the switches would bring back
+  a channel that was asked for, and keep all the working ones. None of its steps is refused.
+- It drops no working channel, and interrupts none that it doesn't reroute. It ends with the same
+  channels muted as when it began.
+- No such setting brings back more of the channels that were asked for, or as many with fewer
+  working ones rerouted. That's among all settings that leave jammed switches where they are, and
+  use no failed amplifier.
+
+**Where the proofs stop:**
+- They start from a datagram as `parse_message` reads it, and end at the text of the reply. Reading
+  a request's words, the socket, the clock and the options are only tested.
+- The wiring is taken as given: the table of a switch's positions, and the links between stations.
+  Tests compare it with a model that's written separately.
+- They cover which channel a line names, and which duration it prints. Writing a duration in tenths
+  of a second is only tested.
+- They say nothing about running out of memory or time.
+
+**Checked at run time:** that each channel has a customer's name, and that the count of tickets
+doesn't overflow. Working out a reply is proved to panic in no other way.
 
 **Only tested:**
-- A recovery restores as many channels as possible, and then disturbs as few as possible. It's
-  compared with every setting of the switches on rings of up to 5 stations, and with every setting
-  that's alike in both rings on 9.
+- Ties between recoveries go by cold amplifiers, then turns, then loss. The whole ranking is compared
+  with every setting of the switches on up to 5 stations, and with every combination of paths on up
+  to 16, with jammed and unalike switches. On the default ring that includes every set of up to
+  three failures.
 - A recovery cuts each working channel at most once, and never for a warmup.
-- Safe orders are accepted, and the losses, the timing and the protocol's text are right.
+- The rest of the replies' text: the telemetry, a preview's `service` line, the rest of its `reroute`
+  and `step` lines, a ticket's progress, and which reason an error gives. One test executes previews
+  on random rings, and times each outage by polling `status`.
 
 At 64 stations, the widest search that we tried took about 0.1 s, during which other requests wait.
