@@ -65,6 +65,16 @@ pub fn answer(
     controller.run is none and controller.payload == was.payload
   }
 
+  // A cancel reaches its ticket. Every request sees the steps that are due by now, and no later
+  // one.
+  claim if message?.request is some(:cancel(ticket)) {
+    controller.armed_as(ticket) is none
+      and if controller.run is some(run) { run.ticket != ticket or run.taken > 0 }
+  }
+
+  claim before Controller.advance(_, time) { time == now }
+  claim before carry_out(_, _, _, _) { Controller.advance called }
+
   // The exceptions are running out of tickets, and a layout that isn't this payload's.
   claim never panics except [Controller.arm, telemetry.channel_and_customer]
 
