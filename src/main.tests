@@ -178,6 +178,14 @@ test "only a datagram that begins with a number gets a reply" {
   })
 }
 
+test "a request's number may be too large for 64 bits" {
+  with_server("Ann,spare", () => {
+    for number in ["18446744073709551616", "9".repeat(249)] {
+      expect send("{number} status") == lines(["ok {number} idle", "C1 Ann A1 0.25dB in-service"])
+    }
+  })
+}
+
 test "the server stops when it's told to" {
   with_server("Ann,spare", () => {
     since = checkpoint()
