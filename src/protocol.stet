@@ -7,7 +7,7 @@ import ./notation { hyphenated, seconds }
 import ./payload { Refusal }
 import ./preview { is_exact_preview, names, preview_lines }
 import ./recovery { RecoveryRefusal }
-import ./request { Message, Request, parse_message }
+import ./request { Message, Request, leading_number, parse_message }
 import ./telemetry
 
 // The reply gives the ticket in its first line, and exactly previews that ticket's plan.
@@ -40,6 +40,13 @@ pub fn answer(
 ) -> Text? {
   spec message = parse_message(datagram)
   spec was = old controller
+
+  // Just the datagrams that begin with a number get a reply, and it repeats that number.
+  claim match leading_number(datagram) {
+    some(number) => result is some(reply)
+      and (reply.starts_with("ok " + number + " ") or reply.starts_with("error " + number + " "))
+    none => result is none
+  }
 
   // An order that's possible gets a ticket and a preview, and that ticket stands for that plan.
   claim if message is some(Message { tag, request: some(:arm(order)) }) {

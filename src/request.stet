@@ -14,9 +14,16 @@ pub type Request =
 // The tag is the sender's number, which the reply repeats. There's no request if it's malformed.
 pub data Message { tag: Str, request: Request? }
 
+// The first word of a datagram that's text, if that word is all digits.
+pub spec fn leading_number(datagram: [u8]) -> Str? {
+  word = try (try datagram.utf8()).words().list().first()
+  if every byte in word.bytes { '0' <= byte <= '9' } { word } else { none }
+}
+
 // Returns none for a datagram that doesn't begin with a number. No reply begins with one, so two
 // servers can't keep answering each other.
 pub fn parse_message(datagram: [u8]) -> Message? {
+  claim result?.tag == leading_number(datagram)
   claim if result is some(message) { not message.tag.has('\n') }
 
   words = (try datagram.utf8()).words().list()
