@@ -62,9 +62,10 @@ at most 2.00 dB. Otherwise it's `muted`, `no-amplifier`, `amplifier-failed`, `am
 
 ## The protocol
 
-A request is one datagram of up to 256 bytes: a number of your choice, and then its words. The reply
-is one datagram that begins `ok NUMBER` or `error NUMBER REASON`. A datagram that's longer, or isn't
-text that begins with a number, is ignored. If no reply comes, send the request again.
+A request is one datagram of up to 256 bytes: a number of your choice, in digits alone, and then its
+words. The reply is one datagram that begins `ok NUMBER` or `error NUMBER REASON`. A datagram that's
+longer, or isn't text that begins with a number, is ignored. If no reply comes, send the request
+again.
 
 | Request | Reply |
 |-|-|

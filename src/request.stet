@@ -28,7 +28,7 @@ pub fn parse_message(datagram: [u8]) -> Message? {
 
   words = (try datagram.utf8()).words().list()
   tag = try words.first()
-  _ = try tag.to_u64()
+  if not tag.bytes.all(byte => byte.is_digit()) { return none }
   Message { tag, request: parse_request(words[1..]) }
 }
 
