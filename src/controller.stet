@@ -79,13 +79,34 @@ pub spec fn Controller.honors_tickets_of(self, earlier: Controller) -> Bool {
   }
 }
 
+// The run has gone on to take all of its steps that are due by now, and no later one.
+pub spec fn Controller.has_followed(self, was: Run, now: MonotonicTime) -> Bool {
+  times = was.plan.schedule(@warmup)
+  taken = @run?.taken else times.size
+  taken >= was.taken
+    and was.plan.states.get(taken) == @payload
+    and (every at in was.taken..taken { times[at] <= now - was.began })
+    and if @run is some(run) {
+      run == Run { ..was, taken } and taken < times.size and times[taken] > now - was.began
+    }
+}
+
+pub spec fn Controller.is_idle_at(self, payload: Payload) -> Bool {
+  @run is none and @payload == payload
+}
+
+// Every plan that was armed still is, apart from the one with this ticket.
+pub spec fn Controller.keeps_armed(self, earlier: Controller, withdrawn: Ticket?) -> Bool {
+  every armed in earlier.armed { armed.ticket == withdrawn or @armed.has(armed) }
+}
+
 pub fn Controller.new(payload: Payload, warmup: Warmup, first_ticket: Ticket) -> Controller {
   Controller { payload, warmup, next_ticket: first_ticket }
 }
 
 // An order that's already armed keeps its ticket, so there's at most one plan for each order.
 pub fn Controller.arm(edit self, order: Order) -> Armed {
-  claim @run == old @run
+  claim @run == old @run and @keeps_armed(old self, none)
   claim if succeeds { @armed.has(result) and result.order == order }
   claim if succeeds {
     @armed_for(order) == result and @armed_as(result.ticket) == result
@@ -126,7 +147,7 @@ pub fn Controller.cancel(edit self, ticket: Ticket) fails CommandRefusal {
   claim if is_in_time { succeeds }
   claim if succeeds { @armed_as(ticket) is none and @run?.ticket != ticket }
   claim @run == old @run or (old @run)?.ticket == ticket
-  claim every armed in old @armed { armed.ticket == ticket or @armed.has(armed) }
+  claim @keeps_armed(old self, ticket)
 
   if @armed.any(armed => armed.ticket == ticket) {
     @armed.retain(armed => armed.ticket != ticket)
@@ -143,23 +164,13 @@ pub fn Controller.cancel(edit self, ticket: Ticket) fails CommandRefusal {
 // Takes the running plan's steps that are due. Nothing can see the payload between two requests,
 // so it's enough to call this for each of them.
 pub fn Controller.advance(edit self, now: MonotonicTime) {
+  // Each step takes effect at the time that its preview gave, neither sooner nor later.
   claim match old @run {
     none => @run is none and @payload == old @payload
-    some(was) => match @run {
-      some(run) => run == Run { ..was, taken: run.taken } and run.taken >= was.taken
-      none => @payload == was.plan.end()
-    }
+    some(was) => @has_followed(was, now)
   }
 
   claim @armed == old @armed and @has_steps_left()
-
-  // Each step takes effect at the time that its preview gave, neither sooner nor later.
-  claim if old @run is some(was) {
-    times = was.plan.schedule(@warmup)
-    taken = @run?.taken else times.size
-    (every at in was.taken..taken { times[at] <= now - was.began })
-      and (@run is none or (taken < times.size and times[taken] > now - was.began))
-  }
 
   // A cold amplifier can't be ready to transmit until a whole warmup after the execute.
   claim every station, amplifier in @payload.amplifiers {

@@ -1,7 +1,7 @@
 // Turns a request's datagram into its reply.
 part proofs/protocol
 
-import ./controller { Armed, CommandRefusal, Controller, Ticket }
+import ./controller { Armed, CommandRefusal, Controller, Run, Ticket }
 import ./layout { Layout }
 import ./notation { hyphenated, seconds }
 import ./payload { Refusal }
@@ -23,11 +23,21 @@ pub spec fn has_body(reply: [u8], lines: [Text]) -> Bool {
   parts.size > 0 and parts[1..] == lines.map(line => line.bytes) + [[]]
 }
 
-// The plan is running, or has run to its end.
-pub spec fn has_started(controller: Controller, armed: Armed, now: MonotonicTime) -> Bool {
-  match controller.run {
-    some(run) => run.ticket == armed.ticket and run.plan == armed.plan and run.began == now
-    none => controller.payload == armed.plan.end()
+// What a request does to the plans and the payload.
+pub spec fn is_effect_of(
+  request: Request,
+  was: Controller,
+  controller: Controller,
+  now: MonotonicTime,
+) -> Bool {
+  canceled: Ticket? = if request is :cancel(ticket) { ticket } else { none }
+  if request is :execute(ticket) and was.armed_as(ticket) is some(armed) {
+    controller.has_followed(Run { ticket, plan: armed.plan, began: now, taken: 0 }, now)
+  } else if was.run is some(run) {
+    controller.has_followed(run, now)
+      or (canceled == run.ticket and run.taken == 0 and controller.is_idle_at(was.payload))
+  } else {
+    controller.is_idle_at(was.payload) and controller.keeps_armed(was, canceled)
   }
 }
 
@@ -64,12 +74,10 @@ pub fn answer(
   claim controller.honors_tickets_of(was)
 
   // Executing an armed ticket starts its plan. Nothing else starts one, or changes an idle payload.
-  claim if message?.request is some(:execute(ticket)) and was.armed_as(ticket) is some(armed) {
-    has_started(controller, armed, now)
-  } else if was.run is some(run) {
-    controller.run is none or controller.run?.plan == run.plan
-  } else {
-    controller.run is none and controller.payload == was.payload
+  // A plan then keeps to its schedule, and only a cancel of its own ticket stops it.
+  claim match message?.request {
+    some(request) => is_effect_of(request, was, controller, now)
+    none => controller == was
   }
 
   // A cancel reaches its ticket. Every request sees the steps that are due by now, and no later
