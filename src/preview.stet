@@ -71,18 +71,20 @@ fn reroute_line(layout: Layout, plan: Plan, channel: Size) -> Text {
 
 fn interrupt_line(layout: Layout, plan: Plan, channel: Size, warmup: Warmup) -> Text {
   claim is_about(result, "interrupt", channel) and not result.has('\n')
-  claim if is_served(plan.end(), channel) {
-    result.ends_with(" {seconds(plan.time_out(channel, warmup, plan.steps.size))}")
-  } else {
-    result.ends_with(" indefinitely")
-  }
+  claim layout.customers.get(channel) is some(some(customer))
+    and if is_served(plan.end(), channel) {
+      time = plan.time_out(channel, warmup, plan.steps.size)
+      result == "interrupt C{channel + 1} {customer} {seconds(time)}"
+    } else {
+      result == "interrupt C{channel + 1} {customer} indefinitely"
+    }
 
   outage = plan.outage(channel, warmup).map(time => seconds(time)) else "indefinitely"
   "interrupt {channel_and_customer(layout, channel)} {outage}"
 }
 
 fn step_line(time: Duration, step: Step) -> Text {
-  claim result.starts_with("s") and not result.has('\n')
+  claim result.starts_with("step {seconds(time)} ") and not result.has('\n')
 
   "step {seconds(time)} {step_text(step)}"
 }
