@@ -1,7 +1,7 @@
 // Turns a request's datagram into its reply.
 part proofs/protocol
 
-import ./controller { Armed, CommandRefusal, Controller, Run, Ticket }
+import ./controller { Armed, CommandRefusal, Controller, Run, Ticket, ticket_after }
 import ./layout { Layout }
 import ./notation { hyphenated, seconds }
 import ./payload { Refusal }
@@ -91,7 +91,7 @@ pub fn answer(
   claim before carry_out(_, _, _, _) { Controller.advance called }
 
   // The exceptions are running out of tickets, and a layout that isn't this payload's.
-  claim never panics except [Controller.arm, telemetry.channel_and_customer]
+  claim never panics except [ticket_after, telemetry.channel_and_customer]
 
   Message { tag, request: parsed } = try parse_message(datagram)
   request = parsed else return "error {tag} bad-request\n"
