@@ -134,6 +134,14 @@ pub fn condition_of(payload: Payload, channel: Size) -> Condition {
     :in_service => true
   }
 
+  // A later fault never hides an earlier one.
+  claim if payload.drives[channel] is :muted { result is :muted }
+  claim if result is :misrouted | :over_budget {
+    reached is some(at)
+      and payload.amplifiers.get(at) is some(:transmitting)
+      and (result is :over_budget) == feeds_antenna(payload, at, channel)
+  }
+
   if payload.drives[channel] is :muted { return :muted }
   path = path_of(payload, channel)
   amplifier = path.amplifier() else return :no_amplifier
