@@ -1,11 +1,15 @@
 // These tests run the real main on a simulated network and clock.
 import tasks
-import server/scenarios { checkpoint, move_clock, send_sigterm, udp_connect_to, wait, write_bytes }
+import server/scenarios {
+  checkpoint, kill, move_clock, send_sigterm, start, udp_connect_to, wait, write_bytes,
+}
 
 with scenarios
 
-fn with_server(ring: Str, scenario: fn()) {
-  scenarios.run(main, settings: ["--port", "8090", "--ring", ring], () => {
+fn with_server(ring: Str, scenario: fn()) { with_options(["--ring", ring], scenario) }
+
+fn with_options(options: List<Text>, scenario: fn()) {
+  scenarios.run(main, settings: ["--port", "8090"] + options, () => {
     udp_connect_to("operator", 8090)
     scenario()
   })
@@ -135,6 +139,38 @@ test "a recovery is previewed, runs on its schedule, and can't be stopped halfwa
     expect send("6 status").count("in-service") == 12
     expect send("7 execute {ticket}") == "ok 7 done {ticket}\n"
     expect send("8 arm recover") == "error 8 nothing-to-recover\n"
+  })
+}
+
+test "an amplifier takes the warmup that the option gives" {
+  with_options(["--warmup", "7.5s"], () => {
+    ticket = ticket_in(send("1 arm warm A6"))
+    expect send("2 execute {ticket}") == "ok 2 running {ticket} step 1 of 1 7.5s left\n"
+    wait(7s)
+    expect send("3 hardware").contains(" A6 off ")
+    wait(0.5s)
+    expect send("4 hardware").contains(" A6 standby ")
+  })
+}
+
+test "a recovery of one channel leaves another that's lost alone" {
+  with_server("Ann,spare,Bob,spare", () => {
+    for order in ["fail A1", "fail A3"] { command(order) }
+    (chosen, other) = each((1, 3), (3, 1))
+    command("recover C{chosen}")
+    expect send("1 trace C{chosen}").contains(" 0.95dB in-service\n")
+    expect send("2 trace C{other}").contains(" A{other} 0.25dB amplifier-failed\n")
+  })
+}
+
+test "a ticket from before a restart doesn't start a plan that was armed after it" {
+  with_server("Ann,spare", () => {
+    ticket = ticket_in(send("1 arm warm A2"))
+    kill()
+    start([])
+    udp_connect_to("another", 8090)
+    _ = ticket_in(send("2 arm fail A1", "another"))
+    expect send("3 execute {ticket}", "another") == "error 3 not-armed\n"
   })
 }
 
