@@ -31,6 +31,10 @@ fn Operator.look(edit self) -> List<Sighting> {
 
 fn ticks_as_text(ticks: Int) -> Text { "{ticks / 10}.{ticks % 10}s" }
 
+fn text_as_ticks(text: Str) -> Int {
+  text.trim_suffix("s").replace(".", "").to_int() else panic("not a time: {text}")
+}
+
 // Returns how many outages it timed.
 fn Operator.check_order(edit self, order: Str) -> Int {
   first = @look()
@@ -40,7 +44,13 @@ fn Operator.check_order(edit self, order: Str) -> Int {
 
   // There's a look for each tick, from the execute until the plan is done.
   var looks = List<List<Sighting>>()
-  while @ask("execute {preview[0][3]}")[0][2] == "running" {
+  ticket = preview[0][3]
+  due = preview.filter(line => line[0] == "step").map(line => text_as_ticks(line[1]))
+  while @ask("execute {ticket}")[0][2] == "running" {
+    step = 1 + due.count(ticks => ticks <= looks.size)
+    left = ticks_as_text(due[due.size - 1] - looks.size)
+    expect @ask("status")[0].join(" ")
+      == "ok 1 running {ticket} step {step} of {due.size} {left} left"
     looks.push(@look())
     @now += tick
   }
