@@ -106,16 +106,21 @@ The reasons for an error are `bad-request`, `no-such-unit`, `already-so`, `switc
 - A step changes just the unit that it names. Unless a plan is running, a manual order is armed
   exactly when it's safe and would change something.
 - A channel counts as in service exactly when "The payload" above says so, with the losses given
-  there. Any other condition that it's given is true of it.
+  there. Any other condition that it's given is the first that applies.
+
+*A reply*
+- One is made for just the datagrams that are text and begin with a number, and repeats the number.
 
 *A preview*
 - The reply to `arm` has a `reroute` line for just the channels whose paths change at any point of
   the plan. It has an `interrupt` line for just those that are in service at its start, and out at
-  some point.
+  some point, with each one's customer.
 - An outage is the total time of the steps during which the channel is out, or `indefinitely` if the
   plan leaves it out. Each step takes the time given above, and takes effect when it's due.
-- The ticket in that reply stands for that plan and no other. Executing it starts that plan, at most
-  once, and nothing else starts one.
+- The ticket in that reply stands for that plan and no other, until the server restarts. Executing
+  it starts that plan, at most once, and nothing else starts one.
+- A plan stays armed until it's canceled or some plan starts. Once it runs, only a `cancel` of its
+  own ticket stops it.
 - An armed plan is never out of date. Only a running plan changes the payload, which passes only
   through the states that were previewed.
 - A plan can be canceled until one of its steps has taken effect, and not after.
@@ -130,13 +135,14 @@ The reasons for an error are `bad-request`, `no-such-unit`, `already-so`, `switc
   use no failed amplifier.
 
 **Where the proofs stop:**
-- They start from a datagram as `parse_message` reads it, and end at the text of the reply. Reading
-  a request's words, the socket, the clock and the options are only tested.
+- They start from a request as `parse_message` reads it, and end at the text of the reply. Reading
+  the words after its number, the socket and its limit of 256 bytes, the clock, the options and the
+  payload's first state are only tested.
 - The wiring is taken as given: the table of a switch's positions, and the links between stations.
   Tests compare it with a model that's written separately.
-- They cover which channel a line names, and which duration it prints. Writing a duration in tenths
-  of a second is only tested.
-- They say nothing about running out of memory or time.
+- They cover which channel a preview's line names, and which duration it prints. Writing a duration
+  in tenths of a second is only tested.
+- They say nothing about running out of memory or time, and assume that writing a preview ends.
 
 **Checked at run time:** that each channel has a customer's name, and that the count of tickets
 doesn't overflow. Working out a reply is proved to panic in no other way.
@@ -149,6 +155,8 @@ doesn't overflow. Working out a reply is proved to panic in no other way.
 - A recovery cuts each working channel at most once, and never for a warmup.
 - The rest of the replies' text: the telemetry, a preview's `service` line, the rest of its `reroute`
   and `step` lines, a ticket's progress, and which reason an error gives. One test executes previews
-  on random rings, and times each outage by polling `status`.
+  on random rings, and checks each outage and the plan's progress by polling `status`.
+- A ticket from before a restart is refused. That's by chance: each plan that has been armed since
+  has about one chance in 800,000 of having its number.
 
 At 64 stations, the widest search that we tried took about 0.1 s, during which other requests wait.
