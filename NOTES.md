@@ -11,9 +11,9 @@
   that lose service. A recovery interrupts only channels that it reroutes.
 - **May a recovery give up one customer's channel for another's?** Here it never does.
 - **Should a recovery spare a muted customer's amplifier?** Here it takes that warm amplifier sooner
-  than warm a spare. After `mute C4` and `fail A5`, C5 gets A4 though the spare A6 is next to it. The
-  preview shows C4 rerouted, and once it's unmuted it needs a recovery of its own. Sparing it would
-  cost C5 a warmup.
+  than warm a spare. After `mute C4` and `fail A5`, C5 gets A4 though the spare A6 is next to it.
+  The preview shows C4 rerouted, and once it's unmuted it needs a recovery of its own. Sparing it
+  would cost C5 a warmup.
 - **Should operators be able to rehearse a fault during a plan?** Here `arm fail` gets `busy`. To
   allow it, a plan would have to stop partway, and no longer do just what its preview said.
 - **Should a mistyped ticket be harmless?** Tickets are consecutive, so a wrong last digit can

@@ -109,7 +109,8 @@ The reasons for an error are `bad-request`, `no-such-unit`, `already-so`, `switc
   there. Any other condition that it's given is the first that applies.
 
 *A reply*
-- One is made for just the datagrams that are text and begin with a number, and repeats the number.
+- Of the datagrams that the socket passes on, just those that are text and begin with a number get a
+  reply. It repeats that number.
 
 *A preview*
 - The reply to `arm` has a `reroute` line for just the channels whose paths change at any point of
