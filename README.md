@@ -71,6 +71,7 @@ again.
 |-|-|
 | `status` | `idle` or the running plan's progress, and each channel's amplifier, loss and condition |
 | `hardware` | Each switch and amplifier |
+| `classes` | Each channel's class: `protected`, `standard` or `preemptible` |
 | `trace C3` | A channel's path, port by port, and its margin |
 | `arm ORDER` | `armed TICKET` and a preview. Nothing changes yet |
 | `execute TICKET` | `running`, `done` or `canceled`. It starts the plan, and disarms all others |
@@ -80,6 +81,7 @@ again.
 |-|-|
 | `recover`, `recover C3` | Brings back every lost channel that it can, or just that one |
 | `fail A3`, `repair A3`, `jam I3`, `unjam O3` | Injects or clears a fault, at once |
+| `class C3 protected` | Changes a channel's class, at once |
 | `mute C3`, `unmute C3` | Stops or starts a channel's signal, in 0.1 s |
 | `warm A6` | Takes an amplifier from off to standby, in the warmup time |
 | `transmit A6`, `standby A6`, `off A6` | Changes a warm amplifier's state, in 0.1 s |

@@ -75,6 +75,41 @@ test "a failure is previewed, and happens only when it's executed" {
   })
 }
 
+test "a class changes when its order is executed, at once, and no signal does" {
+  with_server("Ann,spare,Bob", () => {
+    command("mute C3")
+    telemetry = [send("1 status"), send("1 hardware")]
+    (channel, class) = (each("C1", "C3"), each("protected", "preemptible"))
+    preview = send("2 arm class {channel} {class}")
+    ticket = ticket_in(preview)
+    expect preview
+      == lines(["ok 2 armed {ticket}", "service 1 -> 1 of 2", "step 0.0s class {channel} {class}"])
+    expect send("3 classes") == lines(["ok 3 classes", "C1 Ann standard", "C3 Bob standard"])
+    expect send("4 execute {ticket}") == "ok 4 done {ticket}\n"
+
+    (first, third) = if channel == "C1" { (class, "standard") } else { ("standard", class) }
+    expect send("5 classes") == lines(["ok 5 classes", "C1 Ann {first}", "C3 Bob {third}"])
+    expect [send("1 status"), send("1 hardware")] == telemetry
+  })
+}
+
+test "a class order is refused as other orders are" {
+  with_server("Ann,spare", () => {
+    expect send("1 arm class C1 standard") == "error 1 already-so\n"
+    for channel in ["C2", "C3"] {
+      expect send("2 arm class {channel} standard") == "error 2 no-such-unit\n"
+    }
+
+    for words in ["C1 gold", "C1", "A1 protected", "C1 protected now"] {
+      expect send("3 arm class {words}") == "error 3 bad-request\n"
+    }
+
+    _ = send("4 execute {ticket_in(send("4 arm warm A2"))}")
+    expect send("5 arm class C1 protected") == "error 5 busy\n"
+    expect send("6 classes") == lines(["ok 6 classes", "C1 Ann standard"])
+  })
+}
+
 test "the interlocks refuse an order when it's armed" {
   with_server("Ann,spare,spare", () => {
     expect send("1 arm turn I1 up") == "error 1 switch-powered\n"

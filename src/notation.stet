@@ -1,6 +1,6 @@
 // How the protocol spells the payload's parts. Operators count stations from 1, and the code
 // from 0.
-import ./payload { Step, Switch }
+import ./payload { Class, Step, Switch }
 import ./ring { Position }
 
 pub fn channel_name(station: Size) -> Text { "C{station + 1}" }
@@ -41,6 +41,7 @@ pub fn step_text(step: Step) -> Text {
     :repair(station) => "repair {amplifier_name(station)}"
     :jam(switch) => "jam {switch_name(switch)}"
     :unjam(switch) => "unjam {switch_name(switch)}"
+    :class(channel, class) => "class {channel_name(channel)} {class.name}"
   }
 }
 
@@ -57,6 +58,7 @@ pub fn parse_step(words: [Str]) -> Step? {
     ["repair", amplifier] => :repair(try parse_amplifier(amplifier))
     ["jam", switch] => :jam(try parse_switch(switch))
     ["unjam", switch] => :unjam(try parse_switch(switch))
+    ["class", channel, class] => :class(try parse_channel(channel), try Class.from_name(class))
     else => none
   }
 }

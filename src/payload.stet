@@ -17,7 +17,10 @@ pub type Amplifier = off | standby | transmitting | failed
 
 pub spec fn Amplifier.is_warm(self) -> Bool { self is :standby | :transmitting }
 
-// One change to the hardware. Each number is a station's.
+// What a channel's customer has been promised, from the most to the least.
+pub type Class = protected | standard | preemptible
+
+// One change to the payload. Each number is a station's.
 pub type Step =
   | mute(Size)
   | unmute(Size)
@@ -30,6 +33,7 @@ pub type Step =
   | repair(Size)
   | jam(Switch)
   | unjam(Switch)
+  | class(Size, Class)
 
 pub type Refusal =
   | no_such_unit
@@ -46,8 +50,9 @@ pub type Payload {
   pub readonly input: List<Position>,
   pub readonly output: List<Position>,
   pub readonly jammed: List<Switch>,
+  pub readonly classes: List<Class>,  // A spare's station has one too, which means nothing.
 }
-  claim @drives.size == @amplifiers.size == @input.size == @output.size
+  claim @drives.size == @amplifiers.size == @input.size == @output.size == @classes.size
   claim @drives.size <= max_stations
 
   // An amplifier can't transmit unless its output reaches an antenna or a dummy load.
@@ -118,6 +123,8 @@ pub spec fn Payload.allows(self, step: Step) -> Bool {
     :repair(station) => @amplifiers.get(station) is some(:failed)
     :jam(switch) => switch.station < @size() and not @jammed.has(switch)
     :unjam(switch) => switch.station < @size() and @jammed.has(switch)
+    :class(channel, class) =>
+      @drives.get(channel) is some(:on | :muted) and @classes.get(channel) != class
   }
 }
 
@@ -159,9 +166,15 @@ pub spec fn does_just(step: Step, was: Payload, now: Payload) -> Bool {
     else => was.jammed[..]
   }
 
+  classes = match step {
+    :class(channel, class) => replaced(was.classes, channel, class)
+    else => was.classes[..]
+  }
+
   now.drives == drives
     and now.amplifiers == amplifiers
     and now.jammed == jammed
+    and now.classes == classes
     and now.input == turned_by(step, :input, was.input)
     and now.output == turned_by(step, :output, was.output)
 }
@@ -178,7 +191,7 @@ spec fn replaced<T: Exact>(items: [T], at: Size, item: T) -> [T] {
   if at < items.size { items.with_item_at(at, item) } else { items }
 }
 
-// Every channel starts on its own amplifier, and the spares start cold.
+// Every channel starts as standard on its own amplifier, and the spares start cold.
 pub fn Payload.new(layout: Layout) -> Payload {
   size = layout.customers.size
   Payload {
@@ -189,6 +202,7 @@ pub fn Payload.new(layout: Layout) -> Payload {
     input: List.filled(size, Position.straight),
     output: List.filled(size, Position.straight),
     jammed: [],
+    classes: List.filled(size, Class.standard),
   }
 }
 
@@ -308,6 +322,11 @@ pub fn Payload.apply(edit self, step: Step) fails Refusal {
     :unjam(switch) => {
       if not @is_jammed(switch) { fail :already_so }
       @jammed.retain(other => other != switch)
+    }
+    :class(channel, class) => {
+      if not @has_channel(channel) { fail :no_such_unit }
+      if @classes[channel] == class { fail :already_so }
+      @classes[channel] = class
     }
   }
 }

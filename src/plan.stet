@@ -83,7 +83,7 @@ pub spec fn time_for(steps: [Step], at: Int, warmup: Warmup) -> Duration {
     if steps.get(at - 1) is some(:warm(_)) { 0s } else { warmup }
   } else if step is :turn(_, _) {
     0.5s
-  } else if step is :fail_amplifier(_) | :repair(_) | :jam(_) | :unjam(_) {
+  } else if step is :fail_amplifier(_) | :repair(_) | :jam(_) | :unjam(_) | :class(_, _) {
     0s
   } else {
     0.1s
@@ -117,7 +117,7 @@ fn Plan.duration(self, at: Size, warmup: Warmup) -> Duration {
     :warm(_) => if at > 0 and @steps[at - 1] is :warm(_) { 0s } else { warmup }
     :turn(_, _) => 500ms
     :mute(_) | :unmute(_) | :transmit(_) | :standby(_) | :off(_) => 100ms
-    :fail_amplifier(_) | :repair(_) | :jam(_) | :unjam(_) => 0s
+    :fail_amplifier(_) | :repair(_) | :jam(_) | :unjam(_) | :class(_, _) => 0s
   }
 }
 

@@ -150,6 +150,7 @@ fn carry_out(
       [activity(controller, now)] + telemetry.channel_lines(layout, controller.payload)
     }
     :hardware => ["hardware"] + telemetry.hardware_lines(controller.payload)
+    :classes => ["classes"] + telemetry.class_lines(layout, controller.payload)
     :trace(channel) => {
       if not controller.payload.has_channel(channel) { fail Refusal.no_such_unit }
       ["trace"] + telemetry.trace_lines(layout, controller.payload, channel)

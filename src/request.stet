@@ -6,6 +6,7 @@ import ./order { Order }
 pub type Request =
   | status
   | hardware
+  | classes
   | trace(channel: Size)
   | arm(Order)
   | execute(Ticket)
@@ -43,6 +44,7 @@ fn parse_request(words: [Str]) -> Request? {
   match words {
     ["status"] => :status
     ["hardware"] => :hardware
+    ["classes"] => :classes
     ["trace", channel] => :trace(try parse_channel(channel))
     ["arm", "recover"] => :arm(:recover(none))
     ["arm", "recover", channel] => :arm(:recover(try parse_channel(channel)))

@@ -15,6 +15,17 @@ fn channel_line(layout: Layout, payload: Payload, channel: Size) -> Text {
   "{channel_and_customer(layout, channel)} {channel_state(payload, channel)}"
 }
 
+pub fn class_lines(layout: Layout, payload: Payload) -> List<Text> {
+  channels_of(payload).map(channel => class_line(layout, payload, channel))
+}
+
+// Such as "C3 Cobalt protected".
+fn class_line(layout: Layout, payload: Payload, channel: Size) -> Text {
+  proved require payload.has_channel(channel)
+
+  "{channel_and_customer(layout, channel)} {payload.classes[channel].name}"
+}
+
 pub fn channel_and_customer(layout: Layout, channel: Size) -> Text {
   claim layout.customers.get(channel) is some(some(customer))
     and result == "C{channel + 1} {customer}"

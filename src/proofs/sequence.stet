@@ -63,7 +63,7 @@ spec fn is_on_the_way(routes: [Route], payload: Payload, step: Step) -> Bool {
     :standby(station) => every route in routes {
       route.amplifier != station or not are_set(route.settings, payload)
     }
-    :off(_) | :fail_amplifier(_) | :repair(_) | :jam(_) | :unjam(_) => false
+    :off(_) | :fail_amplifier(_) | :repair(_) | :jam(_) | :unjam(_) | :class(_, _) => false
   }
 }
 
