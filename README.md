@@ -35,7 +35,9 @@ Every spare is too far from C3, so the preview proposes to move one neighbor:
     step 5.7s unmute C3
 
 `--warmup` is 180s by default. `--ring Ann,Bob,spare,Cy` gives each of 2 to 64 stations a customer
-or a spare. By default there are 12 channels, and spares at stations 6, 11 and 15.
+or a spare. By default there are 12 channels, and spares at stations 6, 11 and 15. Each channel
+starts as `standard`, unless `--protected C3,C8` or `--preemptible C1,C12` names it. An entry that
+isn't one of the ring's channels, or a channel that's named twice, is a bad option.
 
 ## The payload
 

@@ -93,6 +93,19 @@ test "a class changes when its order is executed, at once, and no signal does" {
   })
 }
 
+test "the options give the first classes, and none is lost if an option is repeated" {
+  protected: List<Text> = each(["--protected", "C4,C1"], ["--protected", "C1", "--protected", "C4"])
+  with_options(["--ring", "Ann,Bob,Cy,Di", "--preemptible", "C2"] + protected, () => {
+    expect send("1 classes") == lines([
+      "ok 1 classes",
+      "C1 Ann protected",
+      "C2 Bob preemptible",
+      "C3 Cy standard",
+      "C4 Di protected",
+    ])
+  })
+}
+
 test "a class order is refused as other orders are" {
   with_server("Ann,spare", () => {
     expect send("1 arm class C1 standard") == "error 1 already-so\n"

@@ -82,7 +82,19 @@ def many_operators_share_one_recovery():
 
 
 def bad_options_are_refused():
-    for options in (["--ring", ",".join(["a"] * 65)], ["--ring", "a b,c"], ["--warmup=-1s"]):
+    for options in (
+        ["--ring", ",".join(["a"] * 65)],
+        ["--ring", "a b,c"],
+        ["--warmup=-1s"],
+        ["--protected", "C6"],
+        ["--protected", "C16"],
+        ["--protected", "Cobalt"],
+        ["--protected", ""],
+        ["--protected", "C3,"],
+        ["--preemptible", "C1,C1"],
+        ["--protected", "C3", "--preemptible", "C3"],
+        ["--protected", "C3", "--protected", "C3"],
+    ):
         ended = subprocess.run([PROGRAM, "--port", PORT, *options], capture_output=True, timeout=10)
         assert ended.returncode == 2, ended
 
