@@ -2,18 +2,55 @@
 import ./channel { is_served, keeps_path }
 import ./payload { Payload }
 
-// How many channels are left out of service, and how many working ones are moved.
-pub spec data Harm { lost: Int, moved: Int }
+// So many channels of each class.
+pub spec data Counts { protected: Int, standard: Int, preemptible: Int }
 
-// Bringing a channel back comes first.
-pub spec fn Harm.is_at_most(self, other: Harm) -> Bool {
-  @lost < other.lost or (@lost == other.lost and @moved <= other.moved)
+pub spec fn count_by_class(payload: Payload, channels: [Size], test: fn(Size) -> Bool) -> Counts {
+  Counts {
+    protected: channels.count(it => payload.classes.get(it) is some(:protected) and test(it)),
+    standard: channels.count(it => payload.classes.get(it) is some(:standard) and test(it)),
+    preemptible: channels.count(it => payload.classes.get(it) is some(:preemptible) and test(it)),
+  }
+}
+
+pub spec fn Counts.total(self) -> Int { @protected + @standard + @preemptible }
+
+// Which channels are left out of service, and which working ones are moved.
+pub spec data Harm { lost: Counts, moved: Counts }
+
+// Each number only breaks ties in those before it.
+pub spec fn Harm.rank(self) -> (Int, Int, Int, Int, Int, Int) {
+  (
+    @lost.protected,
+    @lost.standard,
+    @lost.preemptible,
+    @moved.total(),
+    @moved.protected,
+    @moved.standard,
+  )
+}
+
+pub spec fn Harm.is_at_most(self, other: Harm) -> Bool { @rank() <= other.rank() }
+
+// It's no worse for any class, in either way.
+pub spec fn Harm.is_within(self, other: Harm) -> Bool {
+  @lost.is_within(other.lost) and @moved.is_within(other.moved)
+}
+
+spec fn Counts.is_within(self, other: Counts) -> Bool {
+  @protected <= other.protected
+    and @standard <= other.standard
+    and @preemptible <= other.preemptible
 }
 
 pub spec fn harm_of(was: Payload, now: Payload, channels: [Size]) -> Harm {
   Harm {
-    lost: channels.count(channel => not is_served(now, channel)),
-    moved: channels.count(channel => is_served(was, channel) and not keeps_path(was, now, channel)),
+    lost: count_by_class(was, channels, channel => not is_served(now, channel)),
+    moved: count_by_class(
+      was,
+      channels,
+      channel => is_served(was, channel) and not keeps_path(was, now, channel),
+    ),
   }
 }
 

@@ -2,7 +2,7 @@
 import random
 import ./helpers { input, output, payload_of }
 import ./model { is_harmful }
-import ./payload { Payload, Step }
+import ./payload { Class, Payload, Step }
 import ./ring { Position }
 
 pub fn random_payload(edit rng: random.Rng, size: Size) -> Payload {
@@ -35,4 +35,10 @@ pub fn meddle(edit rng: random.Rng, edit payload: Payload) {
 
 pub fn fail_one(edit rng: random.Rng, edit payload: Payload) {
   if payload.after(:fail_amplifier(rng.below(payload.size()))) is some(next) { payload = next }
+}
+
+pub fn draw_classes(edit rng: random.Rng, edit payload: Payload) {
+  for station in 0..payload.size() {
+    if payload.after(:class(station, Class.all[rng.below(3)])) is some(next) { payload = next }
+  }
 }

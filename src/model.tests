@@ -1,6 +1,6 @@
 // A slow, plain model of the payload, written from README.md. It reads a Payload's fields, and
 // calls none of the program's code.
-import ./payload { Payload, Side, Switch }
+import ./payload { Class, Payload, Side, Switch }
 import ./ring { Position }
 
 // A switch's ports are numbered 0 (outer), 1 (above), 2 (amplifier) and 3 (below).
@@ -152,9 +152,27 @@ fn ways_to_serve(payload: Payload, channel: Int) -> List<(Partial, Partial)> {
 }
 
 // What NOTES.md compares recoveries by, in its order. The least is the best.
-pub data Score { still_lost: Int, disturbed: Int, cold_amplifiers: Int, turns: Int, loss: Int }
+pub data Score {
+  protected_still_lost: Int,
+  standard_still_lost: Int,
+  preemptible_still_lost: Int,
+  disturbed: Int,
+  protected_disturbed: Int,
+  standard_disturbed: Int,
+  cold_amplifiers: Int,
+  turns: Int,
+  loss: Int,
+}
 
 Score is Ordered
+
+pub fn Score.still_lost(self) -> Int {
+  @protected_still_lost + @standard_still_lost + @preemptible_still_lost
+}
+
+pub fn in_class(payload: Payload, channels: [Int], class: Class) -> Int {
+  channels.count(channel => payload.classes[channel] == class)
+}
 
 pub fn working_paths(payload: Payload) -> List<(Int, ModelPath)> {
   List
@@ -171,17 +189,17 @@ fn score(
   input: [Position],
   output: [Position],
 ) -> Score? {
-  var paths = List<ModelPath>(), disturbed = 0, turns = 0
+  var paths = List<ModelPath>(), still_lost = List<Int>(), disturbed = List<Int>(), turns = 0
   for (channel, was) in working {
     path = model_path(input, output, channel)
     if not path.is_usable(payload, channel) { return none }
-    if path != was { disturbed += 1 }
+    if path != was { disturbed.push(channel) }
     paths.push(path)
   }
 
   for channel in lost {
     path = model_path(input, output, channel)
-    if path.is_usable(payload, channel) { paths.push(path) }
+    if path.is_usable(payload, channel) { paths.push(path) } else { still_lost.push(channel) }
   }
 
   for station in 0..input.size {
@@ -190,8 +208,12 @@ fn score(
   }
 
   Score {
-    still_lost: working.size + lost.size - paths.size,
-    disturbed,
+    protected_still_lost: in_class(payload, still_lost, :protected),
+    standard_still_lost: in_class(payload, still_lost, :standard),
+    preemptible_still_lost: in_class(payload, still_lost, :preemptible),
+    disturbed: disturbed.size,
+    protected_disturbed: in_class(payload, disturbed, :protected),
+    standard_disturbed: in_class(payload, disturbed, :standard),
     cold_amplifiers: paths.count(path => payload.amplifiers[path.input.end()] is :off),
     turns,
     loss: paths.sum(path => path.hundredths()),

@@ -36,7 +36,7 @@ pub spec fn can_recover(payload: Payload, only: Size?) -> Bool {
   }
 }
 
-// No other state serves more of the channels, or as many with fewer working ones moved.
+// No other state does less harm to the channels at stake.
 pub spec fn is_unbeaten(was: Payload, now: Payload, only: Size?) -> Bool {
   channels = at_stake(was, only, was.size())
   every rival: Payload {

@@ -1,5 +1,6 @@
 import ./helpers { input, payload_of }
 import ./notation { step_text }
+import ./payload { Class, Step }
 
 fn steps_of(plan: Plan) -> Text { plan.steps.map(step => step_text(step)).join(", ") }
 
@@ -27,6 +28,29 @@ test "with one spare for two channels, the operator can choose" {
   chosen = each(0, 1)
   end = plan_recovery(payload, chosen).end()
   expect is_in_service(end, chosen) and not is_in_service(end, 1 - chosen)
+}
+
+test "with one spare for two channels, the higher class gets it" {
+  (higher, lower) = each(
+    (Class.protected, Class.standard),
+    (Class.protected, Class.preemptible),
+    (Class.standard, Class.preemptible),
+  )
+  chosen = each(0, 1)
+  var payload = payload_of("cc.", [:fail_amplifier(0), :fail_amplifier(1)])
+  if higher is not :standard { payload.apply(:class(chosen, higher)) }
+  if lower is not :standard { payload.apply(:class(1 - chosen, lower)) }
+  end = plan_recovery(payload, none).end()
+  expect is_in_service(end, chosen) and not is_in_service(end, 1 - chosen)
+}
+
+test "a recovery moves the lower class, even if that loses more" {
+  // C1 can take A3 if C3 moves one station to a spare, or A6 if C6 moves two.
+  step = each(Step.class(5, :preemptible), Step.class(2, :protected))
+  payload =
+    payload_of("ccc.ccc", [:fail_amplifier(0), :jam(input(1)), :jam(input(4)), :jam(input(6))])
+  expect plan_recovery(payload, none).interrupted() == [2]
+  expect plan_recovery(payload.after(step) else panic("refused"), none).interrupted() == [5]
 }
 
 test "a recovery that can do nothing says why" {

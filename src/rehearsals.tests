@@ -1,9 +1,10 @@
 // Rehearses random failures, and compares each recovery and its preview with the plain model.
 import random
 import ./layout { Layout, default_layout }
-import ./mishaps { fail_one, meddle, random_payload }
+import ./mishaps { draw_classes, fail_one, meddle, random_payload }
 import ./model {
-  Score, best_score, best_score_by_paths, is_harmful, model_path, model_serves, working_paths,
+  Score, best_score, best_score_by_paths, in_class, is_harmful, model_path, model_serves,
+  working_paths,
 }
 import ./payload { Payload }
 import ./plan { Plan }
@@ -49,7 +50,7 @@ fn check_plan(plan: Plan) {
     expect plan.outage(channel, 1h) is some(outage) and outage < 1h
   }
 
-  expect plan.end().drives == start.drives
+  expect plan.end().drives == start.drives and plan.end().classes == start.classes
 }
 
 // Recovers if it can, and returns how well that went.
@@ -60,9 +61,15 @@ fn recover(edit payload: Payload, only: Size?, lost: [Int]) -> Score {
   served = working_paths(payload)
     .filter(((channel, _)) => { lost.has(channel) or model_serves(plan.start(), channel) })
 
+  still_lost = lost.filter(channel => not model_serves(payload, channel))
+  disturbed = plan.interrupted().map(channel => Int(channel))
   Score {
-    still_lost: lost.count(channel => not model_serves(payload, channel)),
-    disturbed: plan.interrupted().size,
+    protected_still_lost: in_class(payload, still_lost, :protected),
+    standard_still_lost: in_class(payload, still_lost, :standard),
+    preemptible_still_lost: in_class(payload, still_lost, :preemptible),
+    disturbed: disturbed.size,
+    protected_disturbed: in_class(payload, disturbed, :protected),
+    standard_disturbed: in_class(payload, disturbed, :standard),
     cold_amplifiers: plan.steps.count(step => step is :warm(_)),
     turns: plan.steps.count(step => step is :turn(_, _)),
     loss: served.sum(((_, path)) => path.hundredths()),
@@ -158,16 +165,39 @@ test "on 6 to 16 stations, with jammed and unalike switches, nothing beats a rec
   expect awkward_shuffles >= 30
 }
 
+test "with any classes, on up to 12 stations in any state, nothing beats a recovery" {
+  set_time_limit(120s)
+  var rng = random.new(5), shuffles = 0, shortages = 0
+  for round in 0..600 {
+    var payload = random_payload(edit rng, 2 + round % 11)
+    for _ in 0..3 {
+      draw_classes(edit rng, edit payload)
+      for _ in 0..rng.below(6) { meddle(edit rng, edit payload) }
+      for _ in 0..=rng.below(2) { fail_one(edit rng, edit payload) }
+      only: Size? = if rng.below(4) == 0 { rng.below(payload.size()) } else { none }
+      lost = lost_in(payload, only)
+      best = best_score_by_paths(payload, lost)
+      if payload.size() <= 4 { expect best_score(payload, lost, is_mirrored: false) == best }
+      expect recover(edit payload, only, lost) == best
+      if best.disturbed > 0 { shuffles += 1 }
+      if 0 < best.still_lost() < lost.size { shortages += 1 }
+    }
+  }
+
+  expect shuffles >= 30 and shortages >= 100
+}
+
 test "on a ring of any size, a recovery is safe, matches its preview and leaves nothing undone" (
   seed: u32,
 ) {
   var rng = random.new(seed)
   var payload = random_payload(edit rng, 2 + rng.below(63))
-  for _ in 0..4 {
+  for round in 0..4 {
+    if round >= 2 { draw_classes(edit rng, edit payload) }
     for _ in 0..rng.below(payload.size()) { meddle(edit rng, edit payload) }
     for _ in 0..=rng.below(3) { fail_one(edit rng, edit payload) }
     _ = recover(edit payload, none, lost_in(payload, none))
     lost = lost_in(payload, none)
-    expect recover(edit payload, none, lost).still_lost == lost.size
+    expect recover(edit payload, none, lost).still_lost() == lost.size
   }
 }

@@ -9,16 +9,30 @@
 part proofs/search
 
 import ./channel { Decibels, is_in_service, is_served, keeps_path }
-import ./harm { Harm, harm_of, is_alternative }
+import ./harm { Counts, Harm, count_by_class, harm_of, is_alternative }
 import ./layout { max_stations }
-import ./payload { Payload, Switch }
+import ./payload { Class, Payload, Switch }
 import ./ring { Position }
 import ./route { Route, Setting, are_all_routes, are_set, route_decides_path, routes_for }
 
+// So many channels of each class. One of a higher class outweighs any number of a lower one.
+data Tally { protected: Int = 0, standard: Int = 0, preemptible: Int = 0 }
+
+Tally is Ordered
+
+fn Tally.add(edit self, class: Class) {
+  match class {
+    :protected => @protected += 1
+    :standard => @standard += 1
+    :preemptible => @preemptible += 1
+  }
+}
+
 // Costs are compared field by field, so each field only breaks ties in those above it.
 data Cost {
-  left_out: Int = 0,
+  left_out: Tally = Tally {},
   disturbed: Int = 0,
+  disturbed_by_class: Tally = Tally {},
   cold_amplifiers: Int = 0,
   turns: Int = 0,
   loss: Decibels = 0,
@@ -73,9 +87,11 @@ pub spec fn has_route(routes: [Route], channel: Size) -> Bool {
 // The most harm that setting these routes can leave.
 pub spec fn harm_left_by(routes: [Route], payload: Payload, channels: [Size]) -> Harm {
   Harm {
-    lost: channels.count(channel => not has_route(routes, channel)),
-    moved: channels.count(
-      channel => is_served(payload, channel) and not stays(routes, payload, channel)
+    lost: count_by_class(payload, channels, channel => not has_route(routes, channel)),
+    moved: count_by_class(
+      payload,
+      channels,
+      channel => is_served(payload, channel) and not stays(routes, payload, channel),
     ),
   }
 }
@@ -86,8 +102,8 @@ pub spec fn stays(routes: [Route], payload: Payload, channel: Size) -> Bool {
   }
 }
 
-// Returns a route for each of `channels` that's in service, and for as many of the rest as it can.
-// Among the ways to do that, it picks one that moves the fewest that are in service.
+// Returns a route for each of `channels` that's in service, and for as many of the rest as it can,
+// by class. Among the ways to do that, it picks one that moves the fewest that are in service.
 pub fn best_routes(payload: Payload, channels: [Size]) -> List<Route> {
   proved require channels.size <= payload.size()
   proved require every channel in channels { channel < payload.size() }
@@ -122,8 +138,7 @@ pub fn best_routes(payload: Payload, channels: [Size]) -> List<Route> {
   }
 
   prove every _, choices in best { winner.cost <= choices.cost }
-  prove harm_left_by(search.picked(winner.picks), payload, channels).lost <= winner.cost.left_out
-  prove harm_left_by(search.picked(winner.picks), payload, channels).moved <= winner.cost.disturbed
+  prove harm_left_by(search.picked(winner.picks), payload, channels).is_within(winner.cost.harm())
   search.routes_of(winner.picks)
 }
 
@@ -209,7 +224,8 @@ fn Search.try_options(
   }
 
   if not is_working {
-    cost = Cost { ..choices.cost, left_out: choices.cost.left_out + 1 }
+    var cost = choices.cost
+    cost.left_out.add(@payload.classes[@channels[index]])
     kept = forget(fixed, @last_uses, index)
     proof @leaving_out_extends(index, fixed, choices, kept, cost)
     proof @leaving_out_matches(index, fixed, choices.cost, kept, cost)
@@ -272,7 +288,11 @@ fn add_route(
   claim (result is not none) == is_compatible(fixed, route.settings)
   claim if result is some((with_route, cost)) {
     is_union(with_route, fixed, route.settings)
-      and cost.adds(so_far, is_working and not are_set(route.settings, payload))
+      and cost.adds(
+        so_far,
+        payload.classes[route.channel],
+        is_working and not are_set(route.settings, payload),
+      )
   }
 
   claim never panics
@@ -290,7 +310,11 @@ fn add_route(
     }
   }
 
-  if is_working and not route.is_made(payload) { cost.disturbed += 1 }
+  if is_working and not route.is_made(payload) {
+    cost.disturbed += 1
+    cost.disturbed_by_class.add(payload.classes[route.channel])
+  }
+
   if payload.amplifiers[route.amplifier] is :off { cost.cold_amplifiers += 1 }
   cost.loss += route.loss
   (with_route, cost)

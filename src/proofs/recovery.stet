@@ -16,8 +16,7 @@ proof fn routes_bound_the_harm(was: Payload, now: Payload, channels: [Size], rou
       and keeps_path(was, now, route.channel) == are_set(route.settings, was)
   }
 
-  claim harm_of(was, now, channels).lost <= harm_left_by(routes, was, channels).lost
-  claim harm_of(was, now, channels).moved <= harm_left_by(routes, was, channels).moved
+  claim harm_of(was, now, channels).is_within(harm_left_by(routes, was, channels))
 }
 
 // A rival that restored a channel would have beaten routes that restore none.

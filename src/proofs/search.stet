@@ -72,9 +72,28 @@ spec fn Search.is_valid(self, count: Int, fixed: [Position?], choices: Choices) 
     and @covers(choices.cost, count, @picked(choices.picks))
 }
 
+spec fn Tally.counts(self) -> Counts {
+  Counts { protected: @protected, standard: @standard, preemptible: @preemptible }
+}
+
+spec fn Tally.fits(self, channels: Int) -> Bool {
+  0 <= @protected <= channels and 0 <= @standard <= channels and 0 <= @preemptible <= channels
+}
+
+spec fn Tally.adds(self, earlier: Tally, class: Class, count: Int) -> Bool {
+  @protected == earlier.protected + (if class is :protected { count } else { 0 })
+    and @standard == earlier.standard + (if class is :standard { count } else { 0 })
+    and @preemptible == earlier.preemptible + (if class is :preemptible { count } else { 0 })
+}
+
+spec fn Cost.harm(self) -> Harm {
+  Harm { lost: @left_out.counts(), moved: @disturbed_by_class.counts() }
+}
+
 // It's the cost of so many channels, and so is far from overflowing.
 spec fn Cost.fits(self, channels: Int) -> Bool {
-  0 <= @left_out <= channels
+  @left_out.fits(channels)
+    and @disturbed_by_class.fits(channels)
     and 0 <= @disturbed <= channels
     and 0 <= @cold_amplifiers <= channels
     and 0 <= @turns <= 2 * (max_stations + 1) * channels
@@ -82,24 +101,29 @@ spec fn Cost.fits(self, channels: Int) -> Bool {
 }
 
 // It's an earlier cost plus that of one route.
-spec fn Cost.adds(self, earlier: Cost, is_disturbed: Bool) -> Bool {
+spec fn Cost.adds(self, earlier: Cost, class: Class, is_disturbed: Bool) -> Bool {
   @left_out == earlier.left_out
     and @disturbed == earlier.disturbed + (if is_disturbed { 1 } else { 0 })
+    and @disturbed_by_class.adds(
+      earlier.disturbed_by_class,
+      class,
+      if is_disturbed { 1 } else { 0 },
+    )
     and 0 <= @cold_amplifiers - earlier.cold_amplifiers <= 1
     and 0 <= @turns - earlier.turns <= 2 * (max_stations + 1)
     and 0 <= @loss.units - earlier.loss.units <= 200
 }
 
-spec fn Cost.is_one_more_left_out(self, earlier: Cost) -> Bool {
-  @left_out == earlier.left_out + 1 and Cost { ..self, left_out: earlier.left_out } == earlier
+spec fn Cost.is_one_more_left_out(self, earlier: Cost, class: Class) -> Bool {
+  @left_out.adds(earlier.left_out, class, 1)
+    and Cost { ..self, left_out: earlier.left_out } == earlier
 }
 
 // The cost leaves out none of the harm to the first `count` channels.
 spec fn Search.covers(self, cost: Cost, count: Int, routes: [Route]) -> Bool {
   opaque
   0 <= count <= @channels.size
-    and harm_left_by(routes, @payload, @channels[..count]).lost <= cost.left_out
-    and harm_left_by(routes, @payload, @channels[..count]).moved <= cost.disturbed
+    and harm_left_by(routes, @payload, @channels[..count]).is_within(cost.harm())
 }
 
 spec fn Search.is_partial_solution(self, count: Int, fixed: [Position?], routes: [Route]) -> Bool {
@@ -126,6 +150,7 @@ proof fn Search.route_extends(
   require @is_valid(index, fixed, choices), is_compatible(fixed, route.settings)
   require cost.adds(
     choices.cost,
+    @payload.classes[route.channel],
     is_served(@payload, route.channel) and not are_set(route.settings, @payload),
   )
   require is_union(with_route, fixed, route.settings),
@@ -150,10 +175,8 @@ proof fn another_route_does_no_harm(
   payload: Payload,
   channels: [Size],
 ) {
-  claim harm_left_by(routes + [route], payload, channels).lost
-    <= harm_left_by(routes, payload, channels).lost
-  claim harm_left_by(routes + [route], payload, channels).moved
-    <= harm_left_by(routes, payload, channels).moved
+  claim harm_left_by(routes + [route], payload, channels)
+    .is_within(harm_left_by(routes, payload, channels))
 }
 
 proof fn Search.leaving_out_extends(
@@ -166,7 +189,7 @@ proof fn Search.leaving_out_extends(
 ) {
   require index < @channels.size and not is_served(@payload, @channels[index])
   require @is_valid(index, fixed, choices), is_remainder(kept, fixed, @last_uses, index)
-  require cost.is_one_more_left_out(choices.cost)
+  require cost.is_one_more_left_out(choices.cost, @payload.classes[@channels[index]])
   claim every found: Choices {
     if found.cost == cost and found.picks == choices.picks + [none] {
       @is_valid(index + 1, kept, found)
@@ -190,9 +213,8 @@ spec fn is_set_in(fixed: [Position?], rival: Payload) -> Bool {
 spec fn Search.is_match(self, count: Int, fixed: [Position?], cost: Cost, rival: Payload) -> Bool {
   0 <= count <= @channels.size
     and is_set_in(fixed, rival)
-    and Harm { lost: cost.left_out, moved: cost.disturbed }.is_at_most(
-      harm_of(@payload, rival, @channels[..count])
-    )
+    and cost.disturbed == cost.harm().moved.total()
+    and cost.harm().is_at_most(harm_of(@payload, rival, @channels[..count]))
 }
 
 spec fn Search.has_match(self, count: Int, best: Map<Fixed, Choices>, rival: Payload) -> Bool {
@@ -268,6 +290,7 @@ proof fn Search.route_matches(
     is_remainder(kept, with_route, @last_uses, index)
   require cost.adds(
     so_far,
+    @payload.classes[route.channel],
     is_served(@payload, route.channel) and not are_set(route.settings, @payload),
   )
 
@@ -298,7 +321,7 @@ proof fn Search.leaving_out_matches(
 ) {
   require index < @channels.size,
     is_remainder(kept, fixed, @last_uses, index),
-    cost.is_one_more_left_out(so_far)
+    cost.is_one_more_left_out(so_far, @payload.classes[@channels[index]])
   claim every rival: Payload {
     if @is_match(index, fixed, so_far, rival) and not is_served(rival, @channels[index]) {
       @is_match(index + 1, kept, cost, rival)
