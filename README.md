@@ -91,7 +91,8 @@ again.
 
 A preview has the count of channels in service before and after, a `reroute` line for each channel
 whose path changes, an `interrupt` line for each that loses service, and the time at which each
-step takes effect.
+step takes effect. A recovery's preview also has a line such as `dark C7 Fjord standard`, just before
+the steps, for each unmuted channel that's out of service when the plan ends, asked for or not.
 
 The reasons for an error are `bad-request`, `no-such-unit`, `already-so`, `switch-powered`,
 `switch-jammed`, `no-load`, `amplifier-cold`, `amplifier-failed`, `nothing-to-recover`,

@@ -211,6 +211,24 @@ test "a recovery of one channel leaves another that's lost alone" {
   })
 }
 
+test "a recovery's preview names who stays dark, asked for or not, but nobody who's muted" {
+  with_options(
+    ["--ring", "Ann,Bob,Cy,Di,spare", "--protected", "C3", "--preemptible", "C1"],
+    () => {
+      for order in ["fail A1", "fail A2", "fail A3", "standby A4", "mute C2"] { command(order) }
+      preview = send("1 arm recover C4")
+      expect preview == lines([
+        "ok 1 armed {ticket_in(preview)}",
+        "service 0 -> 1 of 4",
+        "dark C1 Ann preemptible",
+        "dark C3 Cy protected",
+        "step 0.1s transmit A4",
+      ])
+      expect not send("2 arm transmit A4").contains("dark")
+    },
+  )
+}
+
 test "a ticket from before a restart doesn't start a plan that was armed after it" {
   with_server("Ann,spare", () => {
     ticket = ticket_in(send("1 arm warm A2"))

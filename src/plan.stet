@@ -76,6 +76,18 @@ pub fn Plan.interrupted(self) -> List<Size> {
   })
 }
 
+// The unmuted channels that are out of service when the plan ends, in order.
+pub fn Plan.left_dark(self) -> List<Size> {
+  claim every channel: Size {
+    result.has(channel)
+      == (@end().drives.get(channel) is some(:on) and not is_served(@end(), channel))
+  }
+
+  channels_of(@end()).filter(channel => {
+    @end().drives[channel] is :on and not is_in_service(@end(), channel)
+  })
+}
+
 // How long a step takes, in README.md's numbers.
 pub spec fn time_for(steps: [Step], at: Int, warmup: Warmup) -> Duration {
   step = steps.get(at) else return 0s

@@ -17,13 +17,18 @@ fn Operator.ask(edit self, request: Str) -> List<List<Text>> {
 }
 
 // What the telemetry shows of one channel.
-data Sighting { channel: Text, is_served: Bool, switches: List<List<Text>> }
+data Sighting { channel: Text, is_served: Bool, is_muted: Bool, switches: List<List<Text>> }
 
 fn Operator.look(edit self) -> List<Sighting> {
   var sightings = List<Sighting>()
   for line in @ask("status")[1..] {
     switches = @ask("trace {line[0]}").filter(words => words.has("->"))
-    sightings.push(Sighting { channel: line[0], is_served: line[4] == "in-service", switches })
+    sightings.push(Sighting {
+      channel: line[0],
+      is_served: line[4] == "in-service",
+      is_muted: line[4] == "muted",
+      switches,
+    })
   }
 
   sightings
@@ -72,6 +77,9 @@ fn Operator.check_order(edit self, order: Str) -> Int {
   expect preview.filter(line => line[0] == "reroute").map(line => line[1]) == rerouted
   expect preview.filter(line => line[0] == "interrupt").map(line => (line[1], line[3]))
     == interrupted
+  dark = last.filter(it => order == "recover" and not it.is_served and not it.is_muted)
+  expect preview.filter(line => line[0] == "dark").map(line => line[1])
+    == dark.map(it => it.channel)
   expect preview[preview.size - 1][1] == ticks_as_text(looks.size)
   interrupted.count(((_, outage)) => outage != "indefinitely")
 }

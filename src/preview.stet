@@ -4,9 +4,10 @@ part proofs/preview
 import ./channel { channels_of, is_in_service, is_served, keeps_path }
 import ./layout { Layout }
 import ./notation { seconds, step_text }
+import ./order { Order }
 import ./payload { Payload, Step }
 import ./plan { Plan, Warmup }
-import ./telemetry { channel_and_customer, channel_state }
+import ./telemetry { channel_and_customer, channel_state, class_line }
 
 // One of the lines begins with these words, as in "reroute C3 ".
 pub spec fn names(lines: [[u8]], kind: [u8], channel: Size) -> Bool {
@@ -16,20 +17,25 @@ pub spec fn names(lines: [[u8]], kind: [u8], channel: Size) -> Bool {
 }
 
 // The lines name just the channels whose paths change at any point of the plan, and just those that
-// lose their service at any point.
-pub spec fn is_exact_preview(lines: [[u8]], plan: Plan) -> Bool {
+// lose their service at any point. A recovery's also name just the unmuted ones that it leaves out.
+pub spec fn is_exact_preview(lines: [[u8]], order: Order, plan: Plan) -> Bool {
   every channel: Size {
     is_rerouted = plan.start().has_channel(channel)
       and any state in plan.states { not keeps_path(plan.start(), state, channel) }
     is_interrupted = is_served(plan.start(), channel)
       and any state in plan.states { not is_served(state, channel) }
+    is_dark = plan.end().drives.get(channel) is some(:on) and not is_served(plan.end(), channel)
     names(lines, "reroute", channel) == is_rerouted
       and names(lines, "interrupt", channel) == is_interrupted
+      and names(lines, "dark", channel) == (is_dark and order is not :step(_))
   }
 }
 
-pub fn preview_lines(layout: Layout, plan: Plan, warmup: Warmup) -> List<Text> {
-  claim if plan.has_no_detours() { is_exact_preview(result.map(line => line.bytes), plan) }
+pub fn preview_lines(layout: Layout, order: Order, plan: Plan, warmup: Warmup) -> List<Text> {
+  claim if plan.has_no_detours() {
+    is_exact_preview(result.map(line => line.bytes), order, plan)
+  }
+
   claim every line in result { not line.has('\n') }
 
   // The outages and the steps' times that it shows are the plan's.
@@ -43,16 +49,21 @@ pub fn preview_lines(layout: Layout, plan: Plan, warmup: Warmup) -> List<Text> {
 
   rerouted = plan.rerouted()
   interrupted = plan.interrupted()
+  left_dark: List<Size> = if order is :step(_) { [] } else { plan.left_dark() }
   times = plan.schedule(warmup)
   service = service_line(plan)
   reroutes = rerouted.map(channel => reroute_line(layout, plan, channel))
   interrupts = interrupted.map(channel => interrupt_line(layout, plan, channel, warmup))
+  darks = left_dark.map(channel => dark_line(layout, plan, channel))
   steps = List.filled_by(times.size, at => step_line(times[at], plan.steps[at]))
   prove every at, line in reroutes { is_about(line, "reroute", rerouted[at]) }
   prove every at, line in interrupts { is_about(line, "interrupt", interrupted[at]) }
+  prove every at, line in darks { is_about(line, "dark", left_dark[at]) }
   prove every line in steps { line.starts_with("s") }
-  proof lines_name_their_channels(service, reroutes, interrupts, steps, rerouted, interrupted)
-  [service] + reroutes + interrupts + steps
+  proof lines_name_their_channels(
+    service, reroutes, interrupts, darks, steps, rerouted, interrupted, left_dark,
+  )
+  [service] + reroutes + interrupts + darks + steps
 }
 
 fn service_line(plan: Plan) -> Text {
@@ -81,6 +92,13 @@ fn interrupt_line(layout: Layout, plan: Plan, channel: Size, warmup: Warmup) -> 
 
   outage = plan.outage(channel, warmup).map(time => seconds(time)) else "indefinitely"
   "interrupt {channel_and_customer(layout, channel)} {outage}"
+}
+
+fn dark_line(layout: Layout, plan: Plan, channel: Size) -> Text {
+  proved require plan.end().has_channel(channel)
+  claim is_about(result, "dark", channel) and not result.has('\n')
+
+  "dark {class_line(layout, plan.end(), channel)}"
 }
 
 fn step_line(time: Duration, step: Step) -> Text {

@@ -14,7 +14,7 @@ import ./telemetry
 pub spec fn is_preview_of(reply: [u8], tag: [u8], armed: Armed) -> Bool {
   lines = reply.parts('\n')
   lines.first() == "ok " + tag + " armed " + signed_decimal(Int(armed.ticket))
-    and is_exact_preview(lines, armed.plan)
+    and is_exact_preview(lines, armed.order, armed.plan)
 }
 
 // These are the reply's lines, after its first.
@@ -65,7 +65,7 @@ pub fn answer(
         controller.armed_for(order) is some(armed)
           and controller.armed_as(armed.ticket) == armed
           and is_preview_of(reply, tag, armed)
-          and has_body(reply, preview_lines(layout, armed.plan, controller.warmup))
+          and has_body(reply, preview_lines(layout, armed.order, armed.plan, controller.warmup))
       } else {
         reply.starts_with("error ")
       }
@@ -141,7 +141,7 @@ fn carry_out(
         controller.armed_for(order) is some(armed)
           and controller.armed_as(armed.ticket) == armed
           and is_armed_reply(result, armed)
-          and result[1..] == preview_lines(layout, armed.plan, controller.warmup)
+          and result[1..] == preview_lines(layout, armed.order, armed.plan, controller.warmup)
       }
   }
 
@@ -157,7 +157,8 @@ fn carry_out(
     }
     :arm(order) => {
       armed = controller.arm(order)
-      ["armed {Int(armed.ticket)}"] + preview_lines(layout, armed.plan, controller.warmup)
+      ["armed {Int(armed.ticket)}"]
+        + preview_lines(layout, armed.order, armed.plan, controller.warmup)
     }
     :execute(ticket) => {
       controller.execute(ticket, now)

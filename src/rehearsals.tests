@@ -37,9 +37,12 @@ fn check_plan(plan: Plan) {
     model_serves(start, channel) and plan.states.any(state => not model_serves(state, channel))
   })
 
-  preview = preview_lines(Layout { customers: List.filled(start.size(), "Ann") }, plan, 1h)
+  layout = Layout { customers: List.filled(start.size(), "Ann") }
+  preview = preview_lines(layout, :recover(none), plan, 1h)
   expect named(preview, "reroute") == moved and named(preview, "interrupt") == cut
-  expect stations_where(start, channel => preview.any(line => line.words().has("C{channel + 1}")))
+  expect named(preview, "dark") == lost_in(plan.end(), none)
+  changes = preview.filter(line => not line.starts_with("dark "))
+  expect stations_where(start, channel => changes.any(line => line.words().has("C{channel + 1}")))
     == moved
 
   // Whoever is cut comes back, is cut only once, and doesn't wait for a warmup.

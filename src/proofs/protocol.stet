@@ -8,7 +8,7 @@ spec fn is_armed_reply(lines: [Text], armed: Armed) -> Bool {
   lines.size > 0
     and are_lines(lines)
     and lines[0].bytes == "armed " + signed_decimal(Int(armed.ticket))
-    and is_exact_preview(lines[1..].map(line => line.bytes), armed.plan)
+    and is_exact_preview(lines[1..].map(line => line.bytes), armed.order, armed.plan)
 }
 
 proof fn joined_lines_split(lines: [Text]) {
