@@ -82,6 +82,7 @@ again.
 | Order | Does |
 |-|-|
 | `recover`, `recover C3` | Brings back every lost channel that it can, or just that one |
+| `preempt`, `preempt C8` | The same for protected channels, and it may give up preemptible ones |
 | `fail A3`, `repair A3`, `jam I3`, `unjam O3` | Injects or clears a fault, at once |
 | `class C3 protected` | Changes a channel's class, at once |
 | `mute C3`, `unmute C3` | Stops or starts a channel's signal, in 0.1 s |
@@ -95,8 +96,22 @@ step takes effect. A recovery's preview also has a line such as `dark C7 Fjord s
 the steps, for each unmuted channel that's out of service when the plan ends, asked for or not.
 
 The reasons for an error are `bad-request`, `no-such-unit`, `already-so`, `switch-powered`,
-`switch-jammed`, `no-load`, `amplifier-cold`, `amplifier-failed`, `nothing-to-recover`,
-`channel-muted`, `no-route`, `busy` (a plan is running), `not-armed` and `too-late`.
+`switch-jammed`, `no-load`, `amplifier-cold`, `amplifier-failed`, `not-protected`,
+`channel-muted`, `nothing-to-recover`, `no-route`, `busy` (a plan is running), `not-armed` and
+`too-late`.
+
+## How a recovery chooses
+
+`recover` never gives up a working channel. It chooses by these, each breaking ties in those before:
+1. The most protected channels brought back, then the most standard, then the most preemptible.
+2. The fewest working channels disturbed.
+3. The fewest protected among those, then the fewest standard.
+4. The fewest cold amplifiers, then the fewest turns, then the least loss.
+
+`preempt` brings back the most of the protected channels that were asked for, then gives up the
+fewest preemptible ones, and then goes by points 2 to 4 for the channels that it keeps. A channel
+that's given up is previewed as interrupted `indefinitely`. It ends unmuted, so a later `recover`
+brings it back when it can.
 
 ## How sure it is
 

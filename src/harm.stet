@@ -16,6 +16,10 @@ pub spec fn count_by_class(payload: Payload, channels: [Size], test: fn(Size) ->
 pub spec fn Counts.total(self) -> Int { @protected + @standard + @preemptible }
 
 // Which channels are left out of service, and which working ones are moved.
+//
+// This serves `preempt` too, which asks only for protected channels. The preemptible ones that it
+// loses are those that it gives up. They also count as moved, which changes no ranking, since moves
+// only break ties between plans that give up equally many.
 pub spec data Harm { lost: Counts, moved: Counts }
 
 // Each number only breaks ties in those before it.
@@ -49,18 +53,25 @@ pub spec fn harm_of(was: Payload, now: Payload, channels: [Size]) -> Harm {
     moved: count_by_class(
       was,
       channels,
-      channel => is_served(was, channel) and not keeps_path(was, now, channel),
+      channel => is_served(was, channel)
+        and not (is_served(now, channel) and keeps_path(was, now, channel)),
     ),
   }
 }
 
-pub spec fn keeps_service(was: Payload, now: Payload) -> Bool {
+// Only `preempt` may give up a working channel, and only a preemptible one.
+pub spec fn must_keep(payload: Payload, may_preempt: Bool, channel: Size) -> Bool {
+  is_served(payload, channel)
+    and not (may_preempt and payload.classes.get(channel) is some(:preemptible))
+}
+
+pub spec fn keeps_service(was: Payload, now: Payload, may_preempt: Bool) -> Bool {
   every channel: Size {
-    if is_served(was, channel) { is_served(now, channel) }
+    if must_keep(was, may_preempt, channel) { is_served(now, channel) }
   }
 }
 
 // Any state that a recovery could have led to, however it was found.
-pub spec fn is_alternative(was: Payload, rival: Payload) -> Bool {
-  was.has_rival(rival) and keeps_service(was, rival)
+pub spec fn is_alternative(was: Payload, rival: Payload, may_preempt: Bool) -> Bool {
+  was.has_rival(rival) and keeps_service(was, rival, may_preempt)
 }

@@ -1,14 +1,14 @@
 // What an operator can arm, and the plan that carries it out.
 import ./payload { Payload, Step }
 import ./plan { Plan }
-import ./recovery { can_recover, is_recovery, plan_recovery }
+import ./recovery { Goal, can_recover, is_recovery, plan_recovery }
 
-pub type Order = step(Step) | recover(only: Size?)
+pub type Order = step(Step) | recover(Goal)
 
 pub spec fn Order.is_possible(self, payload: Payload) -> Bool {
   match self {
     :step(step) => payload.allows(step)
-    :recover(only) => can_recover(payload, only)
+    :recover(goal) => can_recover(payload, goal)
   }
 }
 
@@ -16,7 +16,7 @@ pub spec fn Order.is_carried_out_by(self, plan: Plan) -> Bool {
   opaque
   match self {
     :step(step) => plan.steps == [step]
-    :recover(only) => is_recovery(plan, only)
+    :recover(goal) => is_recovery(plan, goal)
   }
 }
 
@@ -33,6 +33,6 @@ pub fn plan_for(payload: Payload, order: Order) -> Plan {
       plan.add(step)
       plan
     }
-    :recover(only) => plan_recovery(payload, only)
+    :recover(goal) => plan_recovery(payload, goal)
   }
 }

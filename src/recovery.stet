@@ -2,45 +2,51 @@
 part proofs/recovery
 
 import ./channel { channels_of, is_in_service, is_served, keeps_path }
-import ./harm { harm_of, is_alternative, keeps_service }
-import ./payload { Payload, Refusal }
+import ./harm { harm_of, is_alternative, keeps_service, must_keep }
+import ./payload { Class, Payload, Refusal }
 import ./plan { Plan }
 import ./route { Route, are_set, route_decides_path }
 import ./search { best_routes, harm_left_by, has_route, stays }
 import ./sequence { sequence }
 
-pub type RecoveryRefusal = nothing_to_recover | channel_muted | no_route
+// `recover` asks for every lost channel, or `only` one. `preempt` asks for just the protected ones,
+// and may give up preemptible channels for them.
+pub data Goal { only: Size? = none, may_preempt: Bool = false }
+
+pub type RecoveryRefusal = not_protected | nothing_to_recover | channel_muted | no_route
 
 // An operator wants this channel back.
-pub spec fn is_lost(payload: Payload, only: Size?, channel: Size) -> Bool {
-  (only is none or only == channel)
+pub spec fn is_lost(payload: Payload, goal: Goal, channel: Size) -> Bool {
+  (goal.only is none or goal.only == channel)
+    and (not goal.may_preempt or payload.classes.get(channel) is some(:protected))
     and payload.drives.get(channel) is some(:on)
     and not is_served(payload, channel)
 }
 
-// The channels that a recovery has to keep, or should bring back, among the first `count` stations.
-pub spec fn at_stake(payload: Payload, only: Size?, count: Size) -> [Size] {
+// The channels that are working, or that a recovery should bring back, among the first `count`
+// stations.
+pub spec fn at_stake(payload: Payload, goal: Goal, count: Size) -> [Size] {
   if count == 0 { return [] }
   last = Size(count - 1)
-  earlier = at_stake(payload, only, last)
-  if is_served(payload, last) or is_lost(payload, only, last) { earlier + [last] } else { earlier }
+  earlier = at_stake(payload, goal, last)
+  if is_served(payload, last) or is_lost(payload, goal, last) { earlier + [last] } else { earlier }
 }
 
-pub spec fn restores_some(was: Payload, now: Payload, only: Size?) -> Bool {
-  any channel: Size { is_lost(was, only, channel) and is_served(now, channel) }
+pub spec fn restores_some(was: Payload, now: Payload, goal: Goal) -> Bool {
+  any channel: Size { is_lost(was, goal, channel) and is_served(now, channel) }
 }
 
-pub spec fn can_recover(payload: Payload, only: Size?) -> Bool {
+pub spec fn can_recover(payload: Payload, goal: Goal) -> Bool {
   any rival: Payload {
-    is_alternative(payload, rival) and restores_some(payload, rival, only)
+    is_alternative(payload, rival, goal.may_preempt) and restores_some(payload, rival, goal)
   }
 }
 
 // No other state does less harm to the channels at stake.
-pub spec fn is_unbeaten(was: Payload, now: Payload, only: Size?) -> Bool {
-  channels = at_stake(was, only, was.size())
+pub spec fn is_unbeaten(was: Payload, now: Payload, goal: Goal) -> Bool {
+  channels = at_stake(was, goal, was.size())
   every rival: Payload {
-    if is_alternative(was, rival) {
+    if is_alternative(was, rival, goal.may_preempt) {
       harm_of(was, now, channels).is_at_most(harm_of(was, rival, channels))
     }
   }
@@ -54,42 +60,43 @@ pub spec fn cuts_only_whom_it_moves(plan: Plan) -> Bool {
   }
 }
 
-// A recovery never costs a customer a channel that was working, or cuts one that it doesn't move.
-// It leaves the same channels muted, and it's the best there is.
-pub spec fn is_recovery(plan: Plan, only: Size?) -> Bool {
-  keeps_service(plan.start(), plan.end())
+// A recovery never costs a customer a channel that it must keep, or cuts one that it doesn't move.
+// It leaves the same channels muted and in the same classes, and it's the best there is.
+pub spec fn is_recovery(plan: Plan, goal: Goal) -> Bool {
+  keeps_service(plan.start(), plan.end(), goal.may_preempt)
     and cuts_only_whom_it_moves(plan)
     and plan.end().drives == plan.start().drives
-    and restores_some(plan.start(), plan.end(), only)
-    and is_unbeaten(plan.start(), plan.end(), only)
+    and plan.end().classes == plan.start().classes
+    and restores_some(plan.start(), plan.end(), goal)
+    and is_unbeaten(plan.start(), plan.end(), goal)
 }
 
-// Brings back the channels that are out of service, or `only` that one. A channel that an operator
-// has muted stays muted.
-pub fn plan_recovery(payload: Payload, only: Size?) -> Plan {
+// Brings back the lost channels that the goal asks for. A channel that an operator has muted stays
+// muted.
+pub fn plan_recovery(payload: Payload, goal: Goal) -> Plan {
   claim if succeeds { result.start() == payload and result.has_no_detours() }
-  claim if succeeds { is_recovery(result, only) }
+  claim if succeeds { is_recovery(result, goal) }
   claim if succeeds {
     every channel in result.interrupted() { result.rerouted().has(channel) }
   }
 
   // An operator gets a plan whenever a channel could be brought back.
-  claim succeeds == can_recover(payload, only)
+  claim succeeds == can_recover(payload, goal)
   claim never panics
   claim terminates
 
-  lost = lost_channels(payload, only)
+  lost = lost_channels(payload, goal)
   var channels = List<Size>()
   for station in 0..payload.size() {
-    invariant channels == at_stake(payload, only, station)
+    invariant channels == at_stake(payload, goal, station)
 
     if is_in_service(payload, station) or lost.has(station) { channels.push(station) }
   }
 
-  proof who_is_at_stake(payload, only, payload.size())
-  routes = best_routes(payload, channels)
+  proof who_is_at_stake(payload, goal, payload.size())
+  routes = best_routes(payload, channels, goal.may_preempt)
   if not routes.any(route => lost.has(route.channel)) {
-    proof nothing_can_be_restored(payload, only, channels, routes)
+    proof nothing_can_be_restored(payload, goal, channels, routes)
     fail RecoveryRefusal.no_route
   }
 
@@ -101,28 +108,31 @@ pub fn plan_recovery(payload: Payload, only: Size?) -> Plan {
   }
 
   prove every channel: Size {
-    if is_served(payload, channel) { has_route(routes, channel) }
+    if must_keep(payload, goal.may_preempt, channel) { has_route(routes, channel) }
   }
 
-  prove keeps_service(payload, plan.end())
+  prove keeps_service(payload, plan.end(), goal.may_preempt)
   prove cuts_only_whom_it_moves(plan)
-  prove is_alternative(payload, plan.end()) and restores_some(payload, plan.end(), only)
+  prove is_alternative(payload, plan.end(), goal.may_preempt)
+    and restores_some(payload, plan.end(), goal)
   proof routes_bound_the_harm(payload, plan.end(), channels, routes)
   plan
 }
 
-fn lost_channels(payload: Payload, only: Size?) -> List<Size> {
+fn lost_channels(payload: Payload, goal: Goal) -> List<Size> {
   claim every channel: Size {
-    is_lost(payload, only, channel) == (succeeds and result.has(channel))
+    is_lost(payload, goal, channel) == (succeeds and result.has(channel))
   }
 
-  if only is some(channel) {
+  if goal.only is some(channel) {
     if not payload.has_channel(channel) { fail Refusal.no_such_unit }
+    if not goal.admits(payload.classes[channel]) { fail RecoveryRefusal.not_protected }
     if payload.drives[channel] is :muted { fail RecoveryRefusal.channel_muted }
   }
 
   lost = channels_of(payload).filter(channel => {
-    (only is none or only == channel)
+    (goal.only is none or goal.only == channel)
+      and goal.admits(payload.classes[channel])
       and payload.drives[channel] is :on
       and not is_in_service(payload, channel)
   })
@@ -130,3 +140,5 @@ fn lost_channels(payload: Payload, only: Size?) -> List<Size> {
   if lost.is_empty() { fail RecoveryRefusal.nothing_to_recover }
   lost
 }
+
+fn Goal.admits(self, class: Class) -> Bool { not @may_preempt or class is :protected }

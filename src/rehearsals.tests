@@ -9,7 +9,7 @@ import ./model {
 import ./payload { Payload }
 import ./plan { Plan }
 import ./preview { preview_lines }
-import ./recovery { plan_recovery }
+import ./recovery { Goal, plan_recovery }
 
 fn stations_where(payload: Payload, test: fn(Int) -> Bool) -> List<Int> {
   List.filled_by(payload.size(), station => Int(station)).filter(station => test(station))
@@ -38,7 +38,7 @@ fn check_plan(plan: Plan) {
   })
 
   layout = Layout { customers: List.filled(start.size(), "Ann") }
-  preview = preview_lines(layout, :recover(none), plan, 1h)
+  preview = preview_lines(layout, :recover(Goal {}), plan, 1h)
   expect named(preview, "reroute") == moved and named(preview, "interrupt") == cut
   expect named(preview, "dark") == lost_in(plan.end(), none)
   changes = preview.filter(line => not line.starts_with("dark "))
@@ -58,7 +58,7 @@ fn check_plan(plan: Plan) {
 
 // Recovers if it can, and returns how well that went.
 fn recover(edit payload: Payload, only: Size?, lost: [Int]) -> Score {
-  plan = plan_recovery(payload, only) catch _ { Plan(payload) }
+  plan = plan_recovery(payload, Goal { only }) catch _ { Plan(payload) }
   check_plan(plan)
   payload = plan.end()
   served = working_paths(payload)

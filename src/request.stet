@@ -2,6 +2,7 @@
 import ./controller { Ticket }
 import ./notation { parse_channel, parse_step }
 import ./order { Order }
+import ./recovery { Goal }
 
 pub type Request =
   | status
@@ -46,8 +47,11 @@ fn parse_request(words: [Str]) -> Request? {
     ["hardware"] => :hardware
     ["classes"] => :classes
     ["trace", channel] => :trace(try parse_channel(channel))
-    ["arm", "recover"] => :arm(:recover(none))
-    ["arm", "recover", channel] => :arm(:recover(try parse_channel(channel)))
+    ["arm", "recover"] => :arm(:recover(Goal {}))
+    ["arm", "recover", channel] => :arm(:recover(Goal { only: try parse_channel(channel) }))
+    ["arm", "preempt"] => :arm(:recover(Goal { may_preempt: true }))
+    ["arm", "preempt", channel] =>
+      :arm(:recover(Goal { only: try parse_channel(channel), may_preempt: true }))
     ["arm", ..] => :arm(:step(try parse_step(words[1..])))
     ["execute", ticket] => :execute(Ticket(try ticket.parse_digits(10)))
     ["cancel", ticket] => :cancel(Ticket(try ticket.parse_digits(10)))

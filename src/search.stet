@@ -9,7 +9,7 @@
 part proofs/search
 
 import ./channel { Decibels, is_in_service, is_served, keeps_path }
-import ./harm { Counts, Harm, count_by_class, harm_of, is_alternative }
+import ./harm { Counts, Harm, count_by_class, harm_of, is_alternative, must_keep }
 import ./layout { max_stations }
 import ./payload { Class, Payload, Switch }
 import ./ring { Position }
@@ -40,6 +40,11 @@ data Cost {
 
 Cost is Ordered
 
+fn Cost.disturb(edit self, class: Class) {
+  @disturbed += 1
+  @disturbed_by_class.add(class)
+}
+
 // The position of each switch that a chosen route has fixed, by the switch's `slot`.
 type Fixed = List<Position?>
 
@@ -52,6 +57,7 @@ fn slot(switch: Switch) -> Size { 2 * switch.station + Int(switch.side) }
 type Search {
   payload: Payload,
   channels: List<Size>,
+  may_preempt: Bool,
   options: List<List<Route>>,
   last_uses: List<Int>,
 }
@@ -65,12 +71,17 @@ type Search {
 
   claim every index, routes in @options { are_last_used_from(routes, @last_uses, index) }
 
-// The routes can all be set at once, and each working channel among `channels` has one.
-pub spec fn is_solution(routes: [Route], payload: Payload, channels: [Size]) -> Bool {
+// The routes can all be set at once, and each of `channels` that must be kept has one.
+pub spec fn is_solution(
+  routes: [Route],
+  payload: Payload,
+  channels: [Size],
+  may_preempt: Bool,
+) -> Bool {
   (every route in routes { route.is_open(payload) and channels.has(route.channel) })
     and all_agree(routes)
     and every channel in channels {
-      if is_served(payload, channel) { has_route(routes, channel) }
+      if must_keep(payload, may_preempt, channel) { has_route(routes, channel) }
     }
 }
 
@@ -103,20 +114,21 @@ pub spec fn stays(routes: [Route], payload: Payload, channel: Size) -> Bool {
 }
 
 // Returns a route for each of `channels` that's in service, and for as many of the rest as it can,
-// by class. Among the ways to do that, it picks one that moves the fewest that are in service.
-pub fn best_routes(payload: Payload, channels: [Size]) -> List<Route> {
+// by class. Among the ways to do that, it picks one that moves the fewest that are in service. With
+// `may_preempt`, a preemptible channel is one of the rest even if it's in service.
+pub fn best_routes(payload: Payload, channels: [Size], may_preempt: Bool) -> List<Route> {
   proved require channels.size <= payload.size()
   proved require every channel in channels { channel < payload.size() }
-  claim is_solution(result, payload, channels)
+  claim is_solution(result, payload, channels, may_preempt)
   claim every rival: Payload {
-    if is_alternative(payload, rival) {
+    if is_alternative(payload, rival, may_preempt) {
       harm_left_by(result, payload, channels).is_at_most(harm_of(payload, rival, channels))
     }
   }
 
   claim never panics
 
-  search = Search(payload, channels)
+  search = Search(payload, channels, may_preempt)
   var best = Map<Fixed, Choices>()
   best[List.filled(search.last_uses.size, none)] = Choices { cost: Cost {}, picks: [] }
   for index in 0..channels.size {
@@ -128,7 +140,8 @@ pub fn best_routes(payload: Payload, channels: [Size]) -> List<Route> {
   }
 
   // Changing nothing is one of the alternatives, so some choices are left.
-  prove is_alternative(payload, payload) and search.has_match(channels.size, best, payload)
+  prove is_alternative(payload, payload, may_preempt)
+    and search.has_match(channels.size, best, payload)
 
   // By now every switch is forgotten, so all the choices have competed for one place.
   winner = best.values().min_by(choices => choices.cost)
@@ -142,13 +155,15 @@ pub fn best_routes(payload: Payload, channels: [Size]) -> List<Route> {
   search.routes_of(winner.picks)
 }
 
-fn Search.new(payload: Payload, channels: [Size]) -> Search {
+fn Search.new(payload: Payload, channels: [Size], may_preempt: Bool) -> Search {
   proved require channels.size <= payload.size()
   proved require every channel in channels { channel < payload.size() }
-  claim result.payload == payload and result.channels == channels
+  claim result.payload == payload
+    and result.channels == channels
+    and result.may_preempt == may_preempt
 
   options = channels.map(channel => routes_for(payload, channel))
-  Search { payload, channels, options, last_uses: last_use_of_slots(payload, options) }
+  Search { payload, channels, may_preempt, options, last_uses: last_use_of_slots(payload, options) }
 }
 
 // Extends the best choices for the channels before `index` to the one at `index`.
@@ -165,7 +180,7 @@ fn Search.add_channel(self, index: Size, best: Map<Fixed, Choices>) -> Map<Fixed
     invariant every rival: Payload {
       every key, found in best {
         if not _rest.has(key)
-            and is_alternative(@payload, rival)
+            and is_alternative(@payload, rival, @may_preempt)
             and @is_match(index, key, found.cost, rival) {
           @has_match(index + 1, next, rival)
         }
@@ -194,7 +209,8 @@ fn Search.try_options(
   claim every key, found in next { @is_valid(index + 1, key, found) }
   claim is_no_dearer(next, old next)
   claim every rival: Payload {
-    if is_alternative(@payload, rival) and @is_match(index, fixed, choices.cost, rival) {
+    if is_alternative(@payload, rival, @may_preempt)
+        and @is_match(index, fixed, choices.cost, rival) {
       @has_match(index + 1, next, rival)
     }
   }
@@ -223,9 +239,11 @@ fn Search.try_options(
     proof @match_is_added(index + 1, next, key, cost)
   }
 
-  if not is_working {
+  class = @payload.classes[@channels[index]]
+  if not is_working or (@may_preempt and class is :preemptible) {
     var cost = choices.cost
-    cost.left_out.add(@payload.classes[@channels[index]])
+    cost.left_out.add(class)
+    if is_working { cost.disturb(class) }
     kept = forget(fixed, @last_uses, index)
     proof @leaving_out_extends(index, fixed, choices, kept, cost)
     proof @leaving_out_matches(index, fixed, choices.cost, kept, cost)
@@ -310,11 +328,7 @@ fn add_route(
     }
   }
 
-  if is_working and not route.is_made(payload) {
-    cost.disturbed += 1
-    cost.disturbed_by_class.add(payload.classes[route.channel])
-  }
-
+  if is_working and not route.is_made(payload) { cost.disturb(payload.classes[route.channel]) }
   if payload.amplifiers[route.amplifier] is :off { cost.cold_amplifiers += 1 }
   cost.loss += route.loss
   (with_route, cost)

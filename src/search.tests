@@ -5,7 +5,7 @@ import ./payload { Step }
 // Each channel that gets a route, with its amplifier.
 fn assigned(picture: Str, steps: [Step]) -> List<(Int, Int)> {
   payload = payload_of(picture, steps)
-  best_routes(payload, channels_of(payload))
+  best_routes(payload, channels_of(payload), may_preempt: false)
     .map(route => (Int(route.channel), Int(route.amplifier)))
 }
 

@@ -49,6 +49,7 @@ pub fn sequence(start: Payload, routes: [Route]) -> Plan {
 
   // Whoever was muted stays muted, and nobody else does.
   claim result.end().drives == start.drives
+  claim result.end().classes == start.classes
 
   // No step is refused.
   claim never panics

@@ -1,13 +1,13 @@
 part of recovery
 
-proof fn who_is_at_stake(payload: Payload, only: Size?, count: Size) {
-  claim at_stake(payload, only, count).size <= count
+proof fn who_is_at_stake(payload: Payload, goal: Goal, count: Size) {
+  claim at_stake(payload, goal, count).size <= count
   claim every channel: Size {
-    at_stake(payload, only, count).has(channel)
-      == (channel < count and (is_served(payload, channel) or is_lost(payload, only, channel)))
+    at_stake(payload, goal, count).has(channel)
+      == (channel < count and (is_served(payload, channel) or is_lost(payload, goal, channel)))
   }
 
-  if count > 0 { who_is_at_stake(payload, only, count - 1) }
+  if count > 0 { who_is_at_stake(payload, goal, count - 1) }
 }
 
 proof fn routes_bound_the_harm(was: Payload, now: Payload, channels: [Size], routes: [Route]) {
@@ -20,21 +20,21 @@ proof fn routes_bound_the_harm(was: Payload, now: Payload, channels: [Size], rou
 }
 
 // A rival that restored a channel would have beaten routes that restore none.
-proof fn nothing_can_be_restored(payload: Payload, only: Size?, channels: [Size], routes: [Route]) {
+proof fn nothing_can_be_restored(payload: Payload, goal: Goal, channels: [Size], routes: [Route]) {
   require every route in routes { is_served(payload, route.channel) }
   require every channel: Size {
-    if is_lost(payload, only, channel) { channels.has(channel) }
+    if is_lost(payload, goal, channel) { channels.has(channel) }
   }
 
   require every rival: Payload {
-    if is_alternative(payload, rival) {
+    if is_alternative(payload, rival, goal.may_preempt) {
       harm_left_by(routes, payload, channels).is_at_most(harm_of(payload, rival, channels))
     }
   }
 
-  claim not can_recover(payload, only)
+  claim not can_recover(payload, goal)
 
   prove every rival: Payload {
-    if is_alternative(payload, rival) { not restores_some(payload, rival, only) }
+    if is_alternative(payload, rival, goal.may_preempt) { not restores_some(payload, rival, goal) }
   }
 }

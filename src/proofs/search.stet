@@ -114,9 +114,14 @@ spec fn Cost.adds(self, earlier: Cost, class: Class, is_disturbed: Bool) -> Bool
     and 0 <= @loss.units - earlier.loss.units <= 200
 }
 
-spec fn Cost.is_one_more_left_out(self, earlier: Cost, class: Class) -> Bool {
+spec fn Cost.is_one_more_left_out(self, earlier: Cost, class: Class, is_given_up: Bool) -> Bool {
+  disturbed = if is_given_up { 1 } else { 0 }
   @left_out.adds(earlier.left_out, class, 1)
-    and Cost { ..self, left_out: earlier.left_out } == earlier
+    and @disturbed == earlier.disturbed + disturbed
+    and @disturbed_by_class.adds(earlier.disturbed_by_class, class, disturbed)
+    and @cold_amplifiers == earlier.cold_amplifiers
+    and @turns == earlier.turns
+    and @loss == earlier.loss
 }
 
 // The cost leaves out none of the harm to the first `count` channels.
@@ -129,7 +134,7 @@ spec fn Search.covers(self, cost: Cost, count: Int, routes: [Route]) -> Bool {
 spec fn Search.is_partial_solution(self, count: Int, fixed: [Position?], routes: [Route]) -> Bool {
   opaque
   0 <= count <= @channels.size
-    and is_solution(routes, @payload, @channels[..count])
+    and is_solution(routes, @payload, @channels[..count], @may_preempt)
     and @remembers(count, fixed, routes)
 }
 
@@ -163,9 +168,10 @@ proof fn Search.route_extends(
   }
 
   routes = @picked(choices.picks)
-  prove is_solution(routes, @payload, @channels[..index]) and @remembers(index, fixed, routes)
+  prove is_solution(routes, @payload, @channels[..index], @may_preempt)
+    and @remembers(index, fixed, routes)
   prove @remembers(index + 1, kept, routes + [route])
-  prove is_solution(routes + [route], @payload, @channels[..index + 1])
+  prove is_solution(routes + [route], @payload, @channels[..index + 1], @may_preempt)
   another_route_does_no_harm(routes, route, @payload, @channels[..index])
 }
 
@@ -187,9 +193,13 @@ proof fn Search.leaving_out_extends(
   kept: Fixed,
   cost: Cost,
 ) {
-  require index < @channels.size and not is_served(@payload, @channels[index])
+  require index < @channels.size and not must_keep(@payload, @may_preempt, @channels[index])
   require @is_valid(index, fixed, choices), is_remainder(kept, fixed, @last_uses, index)
-  require cost.is_one_more_left_out(choices.cost, @payload.classes[@channels[index]])
+  require cost.is_one_more_left_out(
+    choices.cost,
+    @payload.classes[@channels[index]],
+    is_served(@payload, @channels[index]),
+  )
   claim every found: Choices {
     if found.cost == cost and found.picks == choices.picks + [none] {
       @is_valid(index + 1, kept, found)
@@ -223,7 +233,7 @@ spec fn Search.has_match(self, count: Int, best: Map<Fixed, Choices>, rival: Pay
 
 spec fn Search.matches_every_rival(self, count: Int, best: Map<Fixed, Choices>) -> Bool {
   every rival: Payload {
-    if is_alternative(@payload, rival) { @has_match(count, best, rival) }
+    if is_alternative(@payload, rival, @may_preempt) { @has_match(count, best, rival) }
   }
 }
 
@@ -321,7 +331,11 @@ proof fn Search.leaving_out_matches(
 ) {
   require index < @channels.size,
     is_remainder(kept, fixed, @last_uses, index),
-    cost.is_one_more_left_out(so_far, @payload.classes[@channels[index]])
+    cost.is_one_more_left_out(
+      so_far,
+      @payload.classes[@channels[index]],
+      is_served(@payload, @channels[index]),
+    )
   claim every rival: Payload {
     if @is_match(index, fixed, so_far, rival) and not is_served(rival, @channels[index]) {
       @is_match(index + 1, kept, cost, rival)

@@ -22,6 +22,7 @@ spec fn unmutes_none(was: Payload, now: Payload) -> Bool {
 spec fn heads_for(routes: [Route], was: Payload, now: Payload) -> Bool {
   now.size() == was.size()
     and now.jammed == was.jammed
+    and now.classes == was.classes
     and turns_toward(routes, was, now)
     and (every station, amplifier in was.amplifiers {
       now.amplifiers[station] == amplifier
