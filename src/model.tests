@@ -156,6 +156,7 @@ pub data Score {
   protected_still_lost: Int,
   standard_still_lost: Int,
   preemptible_still_lost: Int,
+  given_up: Int,
   disturbed: Int,
   protected_disturbed: Int,
   standard_disturbed: Int,
@@ -181,18 +182,29 @@ pub fn working_paths(payload: Payload) -> List<(Int, ModelPath)> {
     .map(channel => (channel, model_path(payload.input, payload.output, channel)))
 }
 
-// Returns none if the setting drops a working channel.
+fn may_give_up(payload: Payload, channel: Int, may_preempt: Bool) -> Bool {
+  may_preempt and payload.classes[channel] is :preemptible
+}
+
+// Returns none if the setting drops a working channel that may not be given up.
 fn score(
   payload: Payload,
   lost: [Int],
   working: [(Int, ModelPath)],
   input: [Position],
   output: [Position],
+  may_preempt: Bool,
 ) -> Score? {
   var paths = List<ModelPath>(), still_lost = List<Int>(), disturbed = List<Int>(), turns = 0
+  var given_up = 0
   for (channel, was) in working {
     path = model_path(input, output, channel)
-    if not path.is_usable(payload, channel) { return none }
+    if not path.is_usable(payload, channel) {
+      if not may_give_up(payload, channel, may_preempt) { return none }
+      given_up += 1
+      continue
+    }
+
     if path != was { disturbed.push(channel) }
     paths.push(path)
   }
@@ -211,6 +223,7 @@ fn score(
     protected_still_lost: in_class(payload, still_lost, :protected),
     standard_still_lost: in_class(payload, still_lost, :standard),
     preemptible_still_lost: in_class(payload, still_lost, :preemptible),
+    given_up,
     disturbed: disturbed.size,
     protected_disturbed: in_class(payload, disturbed, :protected),
     standard_disturbed: in_class(payload, disturbed, :standard),
@@ -222,7 +235,12 @@ fn score(
 
 // The best that any setting of the switches does for the lost channels. With `is_mirrored`, it
 // tries only those in which the two rings are set alike, which lets it handle a larger payload.
-pub fn best_score(payload: Payload, lost: [Int], is_mirrored: Bool) -> Score {
+pub fn best_score(
+  payload: Payload,
+  lost: [Int],
+  is_mirrored: Bool,
+  may_preempt: Bool = false,
+) -> Score {
   working = working_paths(payload)
   jammed_inputs = payload.jammed.filter(it => it.side is :input).map(it => Int(it.station))
   jammed_outputs = payload.jammed.filter(it => it.side is :output).map(it => Int(it.station))
@@ -230,9 +248,13 @@ pub fn best_score(payload: Payload, lost: [Int], is_mirrored: Bool) -> Score {
   var scores = List<Score>()
   for input in all_settings(payload.input, jammed_inputs) {
     if is_mirrored {
-      if score(payload, lost, working, input, input) is some(found) { scores.push(found) }
+      if score(payload, lost, working, input, input, may_preempt) is some(found) {
+        scores.push(found)
+      }
     } else {
-      scores.append(outputs.filter_map(output => score(payload, lost, working, input, output)))
+      scores.append(
+        outputs.filter_map(output => score(payload, lost, working, input, output, may_preempt))
+      )
     }
   }
 
@@ -241,14 +263,14 @@ pub fn best_score(payload: Payload, lost: [Int], is_mirrored: Bool) -> Score {
 
 // The same as `best_score`, but it turns only switches that a served channel passes, since turning
 // any other gains nothing. It tries every combination of the channels' paths.
-pub fn best_score_by_paths(payload: Payload, lost: [Int]) -> Score {
+pub fn best_score_by_paths(payload: Payload, lost: [Int], may_preempt: Bool = false) -> Score {
   working = working_paths(payload)
   open: Partial = List.filled(payload.input.size, none)
   var settings: List<(Partial, Partial)> = [(open, open)]
   for channel in 0..payload.drives.size {
     if not lost.has(channel) and not model_serves(payload, channel) { continue }
     var ways = ways_to_serve(payload, channel)
-    if lost.has(channel) { ways.push((open, open)) }
+    if lost.has(channel) or may_give_up(payload, channel, may_preempt) { ways.push((open, open)) }
     settings = settings.flat_map(((input, output)) => {
       ways.filter_map(way => (try merged(input, way.0), try merged(output, way.1)))
     })
@@ -261,6 +283,7 @@ pub fn best_score_by_paths(payload: Payload, lost: [Int]) -> Score {
       working,
       completed(input, payload.input),
       completed(output, payload.output),
+      may_preempt,
     )
   })
 

@@ -2,7 +2,9 @@
 import random
 import ./controller { Controller }
 import ./layout { Layout }
-import ./mishaps { fail_one, meddle, random_payload }
+import ./mishaps { draw_classes, fail_one, meddle, random_payload }
+import ./payload { Payload }
+import ./plan { Warmup }
 import ./protocol { answer }
 
 // Every step takes a whole number of these.
@@ -77,11 +79,20 @@ fn Operator.check_order(edit self, order: Str) -> Int {
   expect preview.filter(line => line[0] == "reroute").map(line => line[1]) == rerouted
   expect preview.filter(line => line[0] == "interrupt").map(line => (line[1], line[3]))
     == interrupted
-  dark = last.filter(it => order == "recover" and not it.is_served and not it.is_muted)
+  dark = last.filter(it => order is "recover" | "preempt" and not it.is_served and not it.is_muted)
   expect preview.filter(line => line[0] == "dark").map(line => line[1])
     == dark.map(it => it.channel)
   expect preview[preview.size - 1][1] == ticks_as_text(looks.size)
   interrupted.count(((_, outage)) => outage != "indefinitely")
+}
+
+fn operator_of(payload: Payload, warmup: Warmup) -> Operator {
+  customers = payload.drives.map(drive => if drive is :no_channel { "spare" } else { "Ann" })
+  Operator {
+    layout: Layout.parse(customers.join(",")) else panic("a bad layout"),
+    controller: Controller(payload, warmup, 100),
+    now: MonotonicTime.distant_past(),
+  }
 }
 
 test "the telemetry shows just the reroutes, the outages and the length that were previewed" {
@@ -92,13 +103,7 @@ test "the telemetry shows just the reroutes, the outages and the length that wer
     for _ in 0..rng.below(payload.size()) { meddle(edit rng, edit payload) }
     for _ in 0..=rng.below(3) { fail_one(edit rng, edit payload) }
 
-    customers = payload.drives.map(drive => if drive is :no_channel { "spare" } else { "Ann" })
-    var operator = Operator {
-      layout: Layout.parse(customers.join(",")) else panic("a bad layout"),
-      controller: Controller(payload, tick * rng.below(4), 100),
-      now: MonotonicTime.distant_past(),
-    }
-
+    var operator = operator_of(payload, tick * rng.below(4))
     for _ in 0..3 {
       outages += operator.check_order("recover")
       station = 1 + rng.below(payload.size())
@@ -114,4 +119,23 @@ test "the telemetry shows just the reroutes, the outages and the length that wer
   }
 
   expect outages >= 50
+}
+
+test "the telemetry shows just what a preemption previewed, and the recovery after it" {
+  set_time_limit(120s)
+  var rng = random.new(8), given_up = 0
+  for _ in 0..150 {
+    var payload = random_payload(edit rng, 2 + rng.below(14))
+    draw_classes(edit rng, edit payload)
+    for _ in 0..rng.below(payload.size()) { meddle(edit rng, edit payload) }
+    for _ in 0..=payload.size() / 2 { fail_one(edit rng, edit payload) }
+
+    var operator = operator_of(payload, tick * rng.below(4))
+    given_up += operator.ask("arm preempt").count(line => line.has("indefinitely"))
+    for order in ["preempt", "class C1 protected", "repair A1", "recover"] {
+      _ = operator.check_order(order)
+    }
+  }
+
+  expect given_up >= 15
 }

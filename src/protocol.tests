@@ -1,7 +1,7 @@
 import ./helpers { payload_of }
 import ./model { model_serves }
 import ./notation { step_text }
-import ./payload { Step }
+import ./payload { Class, Step }
 
 type Station = u8 where it <= 4
 type RecentTicket = u8 where it < 8
@@ -11,6 +11,8 @@ type Event =
   | arm(Step)
   | arm_failure(Station)
   | arm_recovery(Station?)
+  | arm_preemption(Station?)
+  | arm_class(Station, Class)
   | execute(RecentTicket)
   | cancel(RecentTicket)
   | trace(Station)
@@ -23,6 +25,9 @@ fn words_of(event: Event) -> Text {
     :arm_failure(station) => "arm fail A{station + 1}"
     :arm_recovery(some(station)) => "arm recover C{station + 1}"
     :arm_recovery(none) => "arm recover"
+    :arm_preemption(some(station)) => "arm preempt C{station + 1}"
+    :arm_preemption(none) => "arm preempt"
+    :arm_class(station, class) => "arm class C{station + 1} {class.name}"
     :execute(ticket) => "execute {ticket}"
     :cancel(ticket) => "cancel {ticket}"
     :trace(station) => "trace C{station + 1}"

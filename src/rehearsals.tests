@@ -1,5 +1,6 @@
 // Rehearses random failures, and compares each recovery and its preview with the plain model.
 import random
+import ./channel { channels_of }
 import ./layout { Layout, default_layout }
 import ./mishaps { draw_classes, fail_one, meddle, random_payload }
 import ./model {
@@ -23,7 +24,7 @@ fn named(preview: [Text], kind: Str) -> List<Int> {
   })
 }
 
-fn check_plan(plan: Plan) {
+fn check_plan(plan: Plan, goal: Goal) {
   start = plan.start()
   for at in 1..plan.states.size { expect not is_harmful(plan.states[at - 1], plan.states[at]) }
 
@@ -38,38 +39,50 @@ fn check_plan(plan: Plan) {
   })
 
   layout = Layout { customers: List.filled(start.size(), "Ann") }
-  preview = preview_lines(layout, :recover(Goal {}), plan, 1h)
+  preview = preview_lines(layout, :recover(goal), plan, 1h)
   expect named(preview, "reroute") == moved and named(preview, "interrupt") == cut
   expect named(preview, "dark") == lost_in(plan.end(), none)
   changes = preview.filter(line => not line.starts_with("dark "))
   expect stations_where(start, channel => changes.any(line => line.words().has("C{channel + 1}")))
     == moved
 
-  // Whoever is cut comes back, is cut only once, and doesn't wait for a warmup.
+  // Whoever is cut is cut only once, and not for a warmup. They come back unless they're given up.
   for channel in cut {
     var served = plan.states.map(state => model_serves(state, channel))
     served.dedup()
-    expect served == [true, false, true] and moved.has(channel)
-    expect plan.outage(channel, 1h) is some(outage) and outage < 1h
+    expect moved.has(channel)
+    for at, step in plan.steps {
+      if step is :warm(_) { expect model_serves(plan.states[at + 1], channel) }
+    }
+
+    if goal.may_preempt and start.classes[channel] is :preemptible and served == [true, false] {
+      expect preview.has("interrupt C{channel + 1} Ann indefinitely")
+    } else {
+      expect served == [true, false, true]
+      expect plan.outage(channel, 1h) is some(outage) and outage < 1h
+    }
   }
 
   expect plan.end().drives == start.drives and plan.end().classes == start.classes
 }
 
 // Recovers if it can, and returns how well that went.
-fn recover(edit payload: Payload, only: Size?, lost: [Int]) -> Score {
-  plan = plan_recovery(payload, Goal { only }) catch _ { Plan(payload) }
-  check_plan(plan)
+fn recover(edit payload: Payload, only: Size?, lost: [Int], may_preempt: Bool = false) -> Score {
+  goal = Goal { only, may_preempt }
+  plan = plan_recovery(payload, goal) catch _ { Plan(payload) }
+  check_plan(plan, goal)
   payload = plan.end()
   served = working_paths(payload)
     .filter(((channel, _)) => { lost.has(channel) or model_serves(plan.start(), channel) })
 
   still_lost = lost.filter(channel => not model_serves(payload, channel))
-  disturbed = plan.interrupted().map(channel => Int(channel))
+  cut = plan.interrupted().map(channel => Int(channel))
+  disturbed = cut.filter(channel => model_serves(payload, channel))
   Score {
     protected_still_lost: in_class(payload, still_lost, :protected),
     standard_still_lost: in_class(payload, still_lost, :standard),
     preemptible_still_lost: in_class(payload, still_lost, :preemptible),
+    given_up: cut.size - disturbed.size,
     disturbed: disturbed.size,
     protected_disturbed: in_class(payload, disturbed, :protected),
     standard_disturbed: in_class(payload, disturbed, :standard),
@@ -188,6 +201,73 @@ test "with any classes, on up to 12 stations in any state, nothing beats a recov
   }
 
   expect shuffles >= 30 and shortages >= 100
+}
+
+fn protected_lost_in(payload: Payload, only: Size?) -> List<Int> {
+  lost_in(payload, only).filter(channel => payload.classes[channel] is :protected)
+}
+
+test "with any classes, on up to 10 stations in any state, nothing beats a preemption" {
+  set_time_limit(120s)
+  var rng = random.new(6), preemptions = 0, shuffles = 0
+  for round in 0..1500 {
+    var payload = random_payload(edit rng, 2 + round % 9)
+    for _ in 0..3 {
+      draw_classes(edit rng, edit payload)
+      for _ in 0..rng.below(6) { meddle(edit rng, edit payload) }
+      for _ in 0..=rng.below(2) { fail_one(edit rng, edit payload) }
+      only: Size? = if rng.below(4) == 0 { rng.below(payload.size()) } else { none }
+      lost = protected_lost_in(payload, only)
+      best = best_score_by_paths(payload, lost, may_preempt: true)
+      if payload.size() <= 4 {
+        expect best_score(payload, lost, is_mirrored: false, may_preempt: true) == best
+      }
+
+      expect recover(edit payload, only, lost, may_preempt: true) == best
+      if best.given_up > 0 { preemptions += 1 }
+      if best.given_up > 0 and best.disturbed > 0 { shuffles += 1 }
+    }
+  }
+
+  expect preemptions >= 100 and shuffles >= 5
+}
+
+test "on the default ring, with contracts, nothing beats the recoveries from five failures" {
+  set_time_limit(120s)
+  var rng = random.new(7), preemptions = 0
+  for _ in 0..120 {
+    var payload = default_payload(), channels = channels_of(payload)
+    rng.shuffle(edit channels)
+    for channel in channels[..4] { payload.apply(:class(channel, :protected)) }
+    for channel in channels[4..7] { payload.apply(:class(channel, :preemptible)) }
+    for _ in 0..5 {
+      fail_one(edit rng, edit payload)
+      for may_preempt in [false, true] {
+        lost = if may_preempt { protected_lost_in(payload, none) } else { lost_in(payload, none) }
+        if lost.is_empty() { continue }
+        best = best_score_by_paths(payload, lost, may_preempt)
+        expect recover(edit payload, none, lost, may_preempt) == best
+        if best.given_up > 0 { preemptions += 1 }
+      }
+    }
+  }
+
+  expect preemptions >= 30
+}
+
+test "on a ring of any size, a preemption is safe, matches its preview and leaves nothing undone" (
+  seed: u32,
+) {
+  var rng = random.new(seed)
+  var payload = random_payload(edit rng, 2 + rng.below(63))
+  for _ in 0..2 {
+    draw_classes(edit rng, edit payload)
+    for _ in 0..rng.below(payload.size()) { meddle(edit rng, edit payload) }
+    for _ in 0..=rng.below(payload.size()) { fail_one(edit rng, edit payload) }
+    _ = recover(edit payload, none, protected_lost_in(payload, none), may_preempt: true)
+    lost = protected_lost_in(payload, none)
+    expect recover(edit payload, none, lost, may_preempt: true).still_lost() == lost.size
+  }
 }
 
 test "on a ring of any size, a recovery is safe, matches its preview and leaves nothing undone" (
