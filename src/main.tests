@@ -142,6 +142,7 @@ test "a warmup can be polled and canceled, whatever the wall clock does" {
     wait(100s)
     expect send("3 status").starts_with("ok 3 running {ticket} step 1 of 1 80.0s left\n")
     expect send("4 arm mute C1") == "error 4 busy\n"
+    expect send("4 arm preempt C9") == "error 4 busy\n"
     expect send("5 cancel {ticket}") == "ok 5 canceled {ticket}\n"
     expect send("6 execute {ticket}") == "ok 6 canceled {ticket}\n"
     wait(100s)
@@ -187,6 +188,117 @@ test "a recovery is previewed, runs on its schedule, and can't be stopped halfwa
     expect send("6 status").count("in-service") == 12
     expect send("7 execute {ticket}") == "ok 7 done {ticket}\n"
     expect send("8 arm recover") == "error 8 nothing-to-recover\n"
+  })
+}
+
+// A preview's lines, without the first, the steps or the length of a brief interruption.
+fn outline(order: Str) -> List<Text> {
+  preview = send("1 arm {order}")
+  _ = ticket_in(preview)
+  preview.lines()[1..].filter(line => not line.starts_with("step ")).map(line => {
+    is_brief = line.starts_with("interrupt ") and not line.ends_with(" indefinitely")
+    if is_brief { "{line.cut_last(' ').0} (briefly)" } else { "{line}" }
+  })
+}
+
+fn dark_lines(order: Str) -> List<Text> { outline(order).filter(line => line.starts_with("dark ")) }
+
+fn given_up(order: Str) -> List<Text> {
+  outline(order).filter(line => line.ends_with(" indefinitely"))
+}
+
+fn moves(order: Str, channel: Str, amplifier: Str) -> Bool {
+  outline(order)
+    .any(line => line.starts_with("reroute {channel} ") and line.contains(" -> {amplifier} "))
+}
+
+fn expect_refusal(order: Str, reason: Str) { expect send("1 arm {order}") == "error 1 {reason}\n" }
+
+test "contracts are honored as the spares run out" {
+  with_options(["--protected", "C3,C8", "--preemptible", "C1,C12"], () => {
+    classes = send("1 classes")
+    expect classes.lines().size == 13 and classes.starts_with(lines([
+      "ok 1 classes",
+      "C1 Aurora preemptible",
+      "C2 Borealis standard",
+      "C3 Cobalt protected",
+    ]))
+    expect_refusal("class C3 protected", "already-so")
+    expect_refusal("class C6 protected", "no-such-unit")
+    expect_refusal("class C3 gold", "bad-request")
+    expect_refusal("preempt", "nothing-to-recover")
+    expect_refusal("preempt C3", "nothing-to-recover")
+    expect_refusal("preempt C5", "not-protected")
+    expect_refusal("preempt C6", "no-such-unit")
+
+    // The preemptible C1 is moved sooner than the standard C5, and isn't given up to save a warmup.
+    command("fail A3")
+    expect send("1 arm preempt").lines()[1..] == send("1 arm recover").lines()[1..]
+    expect send("1 arm recover").contains(" warm A15\n")
+    expect outline("recover") == [
+      "service 11 -> 12 of 12",
+      "reroute C1 Aurora A1 0.25dB in-service -> A15 0.95dB in-service",
+      "reroute C3 Cobalt A3 0.25dB amplifier-failed -> A1 1.65dB in-service",
+      "interrupt C1 Aurora (briefly)",
+    ]
+    command("recover")
+
+    // The last spare goes to the protected C8, though C7 would lose less.
+    for order in ["fail A13", "recover"] { command(order) }
+    expect send("1 status").contains("\nC13 Kelp A11 ")
+    for order in ["fail A7", "fail A8"] { command(order) }
+    expect moves("recover C7", "C7", "A6")
+    expect dark_lines("recover C7") == ["dark C8 Granite protected"]
+    expect outline("recover") == [
+      "service 10 -> 11 of 12",
+      "reroute C8 Granite A8 0.25dB amplifier-failed -> A6 1.65dB in-service",
+      "dark C7 Fjord standard",
+    ]
+    command("recover")
+
+    // With no spare left, a channel four stations away is given up.
+    expect dark_lines("fail A6") == []
+    command("fail A6")
+    expect_refusal("recover", "no-route")
+    expect_refusal("preempt C7", "not-protected")
+    expect outline("preempt")[0] == "service 10 -> 10 of 12"
+    expect given_up("preempt") == ["interrupt C12 Juniper indefinitely"]
+    expect moves("preempt", "C13", "A12")
+    expect moves("preempt", "C9", "A11") != moves("preempt", "C10", "A11")
+    expect dark_lines("preempt") == ["dark C7 Fjord standard", "dark C12 Juniper preemptible"]
+    ticket = ticket_in(send("1 arm preempt"))
+
+    // A change of class disarms the plan that relied on the old one.
+    expect send("1 arm class C12 standard").lines()[1..]
+      == ["service 10 -> 10 of 12", "step 0.0s class C12 standard"]
+    command("class C12 standard")
+    expect send("2 execute {ticket}") == "error 2 not-armed\n"
+    expect given_up("preempt") == ["interrupt C1 Aurora indefinitely"]
+    command("class C1 standard")
+    expect_refusal("preempt", "no-route")
+
+    command("class C9 preemptible")
+    expect not send("1 arm preempt C8").contains(" warm ")
+    expect outline("preempt C8") == [
+      "service 10 -> 10 of 12",
+      "reroute C8 Granite A6 1.65dB amplifier-failed -> A9 0.95dB in-service",
+      "reroute C9 Harbor A9 0.25dB in-service -> - 1.20dB no-amplifier",
+      "interrupt C9 Harbor indefinitely",
+      "dark C7 Fjord standard",
+      "dark C9 Harbor preemptible",
+    ]
+    command("preempt C8")
+    expect send("1 status").contains("\nC9 Harbor - 1.20dB no-amplifier\n")
+
+    // Repairs bring the others back, by class.
+    command("repair A8")
+    expect dark_lines("recover") == ["dark C9 Harbor preemptible"]
+    command("recover")
+    expect send("1 status").contains("\nC7 Fjord A8 0.95dB in-service\n")
+    command("repair A7")
+    expect dark_lines("recover") == []
+    command("recover")
+    expect send("1 status").count(" in-service\n") == 12
   })
 }
 
@@ -265,6 +377,23 @@ test "when operators execute at once, only one of their plans runs" {
     wait(1s)
     outcomes = ["A2 transmitting | O2 straight powered\n", "A2 standby | O2 up\n"]
     expect send("3 hardware").ends_with(outcomes[winner])
+  })
+}
+
+test "a preemption races a change of class, and never cuts a channel that has become standard" {
+  with_options(["--ring", "Ann,Bob", "--protected", "C1", "--preemptible", "C2"], () => {
+    command("fail A1")
+    tickets = ["preempt", "class C2 standard"].map(order => ticket_in(send("1 arm {order}")))
+    for i in 0..2 { udp_connect_to("operator-{i}", 8090) }
+    replies = simulate(only: [], () => {
+      tasks.map_index(2, i => send("2 execute {tickets[i]}", "operator-{i}"))
+    })
+
+    winner = replies.find_where(reply => reply.starts_with("ok 2 ")) else panic("none ran")
+    expect replies[1 - winner] == "error 2 not-armed\n"
+    wait(10s)
+    expect send("3 classes").contains("C2 Bob standard") == (winner == 1)
+    expect send("4 status").contains("C2 Bob A2 0.25dB in-service") == (winner == 1)
   })
 }
 
