@@ -31,8 +31,8 @@ None.
   fewest protected ones, then the fewest standard. After that it needs the fewest cold amplifiers,
   then the fewest turns, and then has the least total loss. A channel that's given up adds no loss.
 - One channel of a higher class outweighs any number of a lower one.
-- A channel that's given up isn't cut until the plan's warmups are over. It ends unmuted, so it
-  counts as lost.
+- A channel that's given up isn't cut until the plan's warmups are over. After that it may be
+  cut first, to keep the others' outages short. It ends unmuted, so it counts as lost.
 - A recovery never unmutes a channel that an operator muted, but it may reroute it or take its
   amplifier, whatever its class. It may also use an amplifier that an operator switched off.
 - `--protected` and `--preemptible` may each be given more than once, and all their entries count.

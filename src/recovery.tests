@@ -113,3 +113,10 @@ test "`preempt` gives the first refusal that applies" {
   for step in [Step.fail_amplifier(0), Step.fail_amplifier(2)] { payload.apply(step) }
   expect plan_recovery(payload, first) fails RecoveryRefusal.no_route
 }
+
+test "a shuffle starts from the channel that's given up, so nobody else is out for longer" {
+  steps: List<Step> = [:class(0, :protected), :class(6, :preemptible), :fail_amplifier(0)]
+  plan = plan_recovery(payload_of("ccccccccccccccc", steps), preempt)
+  expect plan.interrupted() == [2, 4, 6] and plan.left_dark() == [6]
+  expect plan.outage(each(2, 4), 180s) == 1.3s
+}

@@ -1,9 +1,7 @@
 // The warmup, and the order of the moves that lead to a recovery's routes.
 part proofs/sequence
 
-import ./channel {
-  SignalPath, channels_of, is_in_service, is_on_path, is_served, keeps_path, path_of,
-}
+import ./channel { SignalPath, is_in_service, is_on_path, is_served, keeps_path, path_of }
 import ./payload { Payload, Step, Switch, does_just }
 import ./plan { Plan }
 import ./ring { Position }
@@ -140,7 +138,7 @@ fn next_to_move(payload: Payload, waiting: [Route]) -> Size? {
   claim if result is some(at) { at < waiting.size } else { waiting.is_empty() }
   claim never panics
 
-  served = served_paths(payload)
+  served = served_paths(payload, waiting)
   waiting.find_min_by(route => {
     turns = turns_for(payload, route)
     others = served.count(((channel, path)) => {
@@ -174,7 +172,7 @@ fn Moves.set_switches(edit self, route: Route) {
   claim never panics
 
   // The switches that no customer is using turn first, which keeps the outage short.
-  served = served_paths(@plan.end())
+  served = served_paths(@plan.end(), @routes)
   turns = turns_for(@plan.end(), route)
     .sorted_by(turn => served.count(((_, path)) => path.passes(turn.switch)))
   prove every turn in turns { route.settings.has(turn) }
@@ -247,8 +245,10 @@ fn turns_for(payload: Payload, route: Route) -> List<Setting> {
   turns
 }
 
-fn served_paths(payload: Payload) -> List<(Size, SignalPath)> {
-  channels_of(payload)
+// A channel that's given up has no route, so no other is kept waiting to put off its cut.
+fn served_paths(payload: Payload, routes: [Route]) -> List<(Size, SignalPath)> {
+  routes
+    .map(route => route.channel)
     .filter(channel => is_in_service(payload, channel))
     .map(channel => (channel, path_of(payload, channel)))
 }
