@@ -12,8 +12,8 @@ NAME = "n" * 24
 
 
 @contextmanager
-def server(names):
-    options = ["--port", PORT, "--ring", ",".join(names), "--warmup", "200ms"]
+def server(names, *classes):
+    options = ["--port", PORT, "--ring", ",".join(names), "--warmup", "200ms", *classes]
     process = subprocess.Popen([PROGRAM, *options], stdout=subprocess.PIPE, text=True)
     try:
         assert process.stdout.readline() == f"listening on 127.0.0.1:{PORT}\n"
@@ -34,8 +34,10 @@ def arm(order):
     began = time.monotonic()
     preview = ask(f"arm {order}")
     assert preview.startswith("ok 1 armed "), preview
-    if order == "recover":
-        print(f"{len(preview)} bytes of preview in {time.monotonic() - began:.3f} s")
+    if order in ("recover", "preempt"):
+        took = time.monotonic() - began
+        print(f"{order}: {len(preview)} bytes of preview in {took:.3f} s")
+        assert took < 1, took
     return preview.split()[3], preview
 
 
@@ -72,6 +74,43 @@ def the_widest_search():
         assert "\nends antenna C64\n" in ask("trace C64")
 
 
+def channels(stations):
+    return ",".join(f"C{station}" for station in stations)
+
+
+def the_widest_preemption():
+    """Every channel may be left out: one is lost, and any of the rest may be given up."""
+    with server([NAME] * 64, "--protected", "C32", "--preemptible", channels({*range(1, 65)} - {32})):
+        command("fail A32")
+        _, preview = arm("preempt")
+        assert "\nservice 63 -> 63 of 64\n" in preview, preview
+        assert preview.count("\ninterrupt ") == preview.count("\ndark ") == 1, preview
+
+
+def half_of_the_ring_is_given_up():
+    odd, even = range(1, 65, 2), range(2, 65, 2)
+    with server([NAME] * 64, "--protected", channels(odd), "--preemptible", channels(even)):
+        assert ask("classes").count(" protected\n") == 32
+        for station in odd:
+            command(f"fail A{station}")
+        _, preview = arm("preempt")
+        assert "\nservice 32 -> 32 of 64\n" in preview, preview
+        assert preview.count(" indefinitely\n") == preview.count(" preemptible\n") == 32, preview
+
+
+def the_widest_search_with_classes():
+    classes = ["--protected", channels(range(1, 65, 3)), "--preemptible", channels(range(2, 65, 3))]
+    with server([NAME] * 64, *classes):
+        for station in range(1, 65):
+            command(f"fail A{station}")
+            if station != 1:
+                command(f"repair A{station}")
+        _, preview = arm("recover")
+        assert "\nservice 0 -> 63 of 64\n" in preview, preview
+        assert preview.count(" preemptible\n") == 1, preview
+        assert arm("preempt")[1].count("\ndark ") == 42
+
+
 def many_operators_share_one_recovery():
     with server([NAME, "spare"] * 32), ThreadPoolExecutor(20) as operators:
         command("fail A1")
@@ -101,5 +140,8 @@ def bad_options_are_refused():
 
 the_longest_shuffle()
 the_widest_search()
+the_widest_preemption()
+half_of_the_ring_is_given_up()
+the_widest_search_with_classes()
 many_operators_share_one_recovery()
 bad_options_are_refused()
