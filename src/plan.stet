@@ -46,6 +46,14 @@ pub spec fn Plan.has_no_detours(self) -> Bool {
   }
 }
 
+pub spec fn Plan.cuts_only_whom_it_moves(self) -> Bool {
+  every channel: Size {
+    if is_served(@start(), channel) and keeps_path(@start(), @end(), channel) {
+      every state in @states { is_served(state, channel) }
+    }
+  }
+}
+
 // The channels whose paths the plan will change.
 pub fn Plan.rerouted(self) -> List<Size> {
   claim every channel: Size {

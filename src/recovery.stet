@@ -52,19 +52,11 @@ pub spec fn is_unbeaten(was: Payload, now: Payload, goal: Goal) -> Bool {
   }
 }
 
-pub spec fn cuts_only_whom_it_moves(plan: Plan) -> Bool {
-  every channel: Size {
-    if is_served(plan.start(), channel) and keeps_path(plan.start(), plan.end(), channel) {
-      every state in plan.states { is_served(state, channel) }
-    }
-  }
-}
-
 // A recovery never costs a customer a channel that it must keep, or cuts one that it doesn't move.
 // It leaves the same channels muted and in the same classes, and it's the best there is.
 pub spec fn is_recovery(plan: Plan, goal: Goal) -> Bool {
   keeps_service(plan.start(), plan.end(), goal.may_preempt)
-    and cuts_only_whom_it_moves(plan)
+    and plan.cuts_only_whom_it_moves()
     and plan.end().drives == plan.start().drives
     and plan.end().classes == plan.start().classes
     and restores_some(plan.start(), plan.end(), goal)
@@ -112,7 +104,6 @@ pub fn plan_recovery(payload: Payload, goal: Goal) -> Plan {
   }
 
   prove keeps_service(payload, plan.end(), goal.may_preempt)
-  prove cuts_only_whom_it_moves(plan)
   prove is_alternative(payload, plan.end(), goal.may_preempt)
     and restores_some(payload, plan.end(), goal)
   proof routes_bound_the_harm(payload, plan.end(), channels, routes)

@@ -65,6 +65,7 @@ type Search {
   claim @last_uses.size == 2 * @payload.size()
   claim every index, routes in @options {
     @channels.get(index) is some(channel)
+      and channel < @payload.size()
       and are_all_routes(routes, @payload, channel)
       and every route in routes { route.channel == channel and route.is_open(@payload) }
   }

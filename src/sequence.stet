@@ -1,7 +1,9 @@
 // The warmup, and the order of the moves that lead to a recovery's routes.
 part proofs/sequence
 
-import ./channel { SignalPath, is_in_service, is_on_path, is_served, keeps_path, path_of }
+import ./channel {
+  SignalPath, amplifier_reached, is_in_service, is_on_path, is_served, keeps_path, path_of,
+}
 import ./payload { Payload, Step, Switch, does_just }
 import ./plan { Plan }
 import ./ring { Position }
@@ -12,6 +14,7 @@ import ./search { all_agree }
 type Moves { plan: Plan, routes: List<Route> }
   claim can_be_set(@routes, @plan.start())
   claim every state in @plan.states { heads_for(@routes, @plan.start(), state) }
+  claim every state in @plan.states { powers_bystanders(@routes, @plan.start(), state) }
   claim unmutes_none(@plan.start(), @plan.end())
   claim every method {
     @routes == old @routes and @plan.start() == old @plan.start()
@@ -42,6 +45,8 @@ pub fn sequence(start: Payload, routes: [Route]) -> Plan {
     }
   }
 
+  // Nor is any other that keeps its path.
+  claim result.cuts_only_whom_it_moves()
   claim result.has_no_detours()
   claim start.has_rival(result.end())
 
@@ -69,6 +74,7 @@ pub fn sequence(start: Payload, routes: [Route]) -> Plan {
   }
 
   proof no_detours(routes, moves.plan)
+  proof only_the_moved_are_cut(routes, moves.plan)
   moves.plan
 }
 
@@ -213,6 +219,7 @@ fn Moves.make(edit self, turn: Setting) {
 
   proof wanted_settings_stay(@routes, @plan.start(), @plan.end())
   prove not @plan.end().jammed.has(turn.switch)
+  proof no_bystander_passes(@routes, @plan.start(), turn)
   @cut_power(turn.switch)
   spec cut = @plan.end()
   @take_step(:turn(turn.switch, turn.position))
@@ -259,6 +266,7 @@ fn Moves.cut_power(edit self, switch: Switch) {
     if are_set(route.settings, @plan.end()) { not route.uses(switch) }
   }
 
+  proved require is_clear_of_bystanders(@routes, @plan.start(), switch)
   claim not @plan.end().carries_power(switch)
   claim @plan.end().input == old @plan.end().input and @plan.end().output == old @plan.end().output
   claim never panics
@@ -279,6 +287,7 @@ fn Moves.cut_power(edit self, switch: Switch) {
         route_decides_path(route, before, before)
       }
 
+      proof source_is_no_bystander(@routes, @plan.start(), before, source, switch)
       @take_step(if switch.side is :input { :mute(source) } else { :standby(source) })
     }
 
@@ -289,6 +298,7 @@ fn Moves.cut_power(edit self, switch: Switch) {
 fn Moves.take_step(edit self, step: Step) {
   proved require @plan.end().allows(step) and is_on_the_way(@routes, @plan.end(), step)
   proved require if step is :unmute(channel) { @plan.start().drives.get(channel) is some(:on) }
+  proved require spares_bystanders(@routes, @plan.start(), step)
   claim does_just(step, old @plan.end(), @plan.end())
   claim never panics
 

@@ -90,11 +90,24 @@ spec fn Cost.harm(self) -> Harm {
   Harm { lost: @left_out.counts(), moved: @disturbed_by_class.counts() }
 }
 
+// The part of a cost that's compared with a rival's harm.
+spec fn Cost.rank(self) -> (Int, Int, Int, Int, Int, Int) {
+  (
+    @left_out.protected,
+    @left_out.standard,
+    @left_out.preemptible,
+    @disturbed,
+    @disturbed_by_class.protected,
+    @disturbed_by_class.standard,
+  )
+}
+
 // It's the cost of so many channels, and so is far from overflowing.
 spec fn Cost.fits(self, channels: Int) -> Bool {
   @left_out.fits(channels)
     and @disturbed_by_class.fits(channels)
     and 0 <= @disturbed <= channels
+    and @disturbed == @disturbed_by_class.counts().total()
     and 0 <= @cold_amplifiers <= channels
     and 0 <= @turns <= 2 * (max_stations + 1) * channels
     and 0 <= @loss.units <= 200 * channels
@@ -223,8 +236,7 @@ spec fn is_set_in(fixed: [Position?], rival: Payload) -> Bool {
 spec fn Search.is_match(self, count: Int, fixed: [Position?], cost: Cost, rival: Payload) -> Bool {
   0 <= count <= @channels.size
     and is_set_in(fixed, rival)
-    and cost.disturbed == cost.harm().moved.total()
-    and cost.harm().is_at_most(harm_of(@payload, rival, @channels[..count]))
+    and cost.rank() <= harm_of(@payload, rival, @channels[..count]).rank()
 }
 
 spec fn Search.has_match(self, count: Int, best: Map<Fixed, Choices>, rival: Payload) -> Bool {

@@ -117,3 +117,89 @@ proof fn no_detours(routes: [Route], plan: Plan) {
     }
   }
 }
+
+// A bystander is a working channel whose switches no route needs to turn. It needn't have a route.
+spec fn is_bystander(routes: [Route], start: Payload, channel: Size) -> Bool {
+  opaque
+  is_served(start, channel) and every switch: Switch, position: Position {
+    if is_on_path(start, channel, switch) and is_wanted(routes, switch, position) {
+      start.position_of(switch) == position
+    }
+  }
+}
+
+spec fn powers_bystanders(routes: [Route], start: Payload, now: Payload) -> Bool {
+  every channel: Size {
+    if is_bystander(routes, start, channel) {
+      now.drives.get(channel) is some(:on)
+        and amplifier_reached(start, channel) is some(amplifier)
+        and now.amplifiers.get(amplifier) is some(:transmitting)
+    }
+  }
+}
+
+spec fn spares_bystanders(routes: [Route], start: Payload, step: Step) -> Bool {
+  match step {
+    :mute(channel) => not is_bystander(routes, start, channel)
+    :standby(station) => every channel: Size {
+      if is_bystander(routes, start, channel) { amplifier_reached(start, channel) != station }
+    }
+    else => true
+  }
+}
+
+spec fn is_clear_of_bystanders(routes: [Route], start: Payload, switch: Switch) -> Bool {
+  every channel: Size {
+    if is_bystander(routes, start, channel) { not is_on_path(start, channel, switch) }
+  }
+}
+
+proof fn no_bystander_passes(routes: [Route], start: Payload, turn: Setting) {
+  require is_wanted(routes, turn.switch, turn.position),
+    start.position_of(turn.switch) != turn.position
+  claim is_clear_of_bystanders(routes, start, turn.switch)
+}
+
+proof fn bystander_keeps_path(routes: [Route], start: Payload, now: Payload, station: Size) {
+  require now.size() == start.size(), turns_toward(routes, start, now)
+  claim if is_bystander(routes, start, station) { keeps_path(start, now, station) }
+
+  channel.path_depends_on_its_switches(start, now, station)
+}
+
+proof fn source_is_no_bystander(
+  routes: [Route],
+  start: Payload,
+  now: Payload,
+  source: Size,
+  switch: Switch,
+) {
+  require now.size() == start.size(), turns_toward(routes, start, now)
+  require is_clear_of_bystanders(routes, start, switch), now.sends_power(source, switch)
+  claim spares_bystanders(
+    routes,
+    start,
+    if switch.side is :input { Step.mute(source) } else { Step.standby(source) },
+  )
+
+  prove every station: Size {
+    if is_bystander(routes, start, station) { keeps_path(start, now, station) }
+  } by {
+    bystander_keeps_path(routes, start, now, station)
+  }
+}
+
+proof fn only_the_moved_are_cut(routes: [Route], plan: Plan) {
+  require plan.has_no_detours()
+  require every state in plan.states { powers_bystanders(routes, plan.start(), state) }
+  require every route in routes { are_set(route.settings, plan.end()) }
+  claim plan.cuts_only_whom_it_moves()
+
+  prove every station: Size {
+    if is_served(plan.start(), station) and keeps_path(plan.start(), plan.end(), station) {
+      is_bystander(routes, plan.start(), station)
+    }
+  } by {
+    channel.path_depends_on_its_switches(plan.start(), plan.end(), station)
+  }
+}
