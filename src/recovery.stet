@@ -52,6 +52,55 @@ pub spec fn is_unbeaten(was: Payload, now: Payload, goal: Goal) -> Bool {
   }
 }
 
+pub spec fn given_up(was: Payload, now: Payload, stations: [Size]) -> Int {
+  stations.count(channel => is_served(was, channel) and not is_served(now, channel))
+}
+
+pub spec fn brought_back(was: Payload, now: Payload, goal: Goal, stations: [Size]) -> Int {
+  stations.count(channel => is_lost(was, goal, channel) and is_served(now, channel))
+}
+
+// Only `preempt` gives up a channel, only a preemptible one, and only if giving up fewer would
+// bring back fewer of those that were asked for.
+pub spec fn gives_up_only_at_need(was: Payload, now: Payload, goal: Goal) -> Bool {
+  channels = at_stake(was, goal, was.size())
+  (every channel: Size {
+    if is_served(was, channel) and not is_served(now, channel) {
+      goal.may_preempt and was.classes.get(channel) is some(:preemptible)
+    }
+  })
+    and every rival: Payload {
+      if is_alternative(was, rival, goal.may_preempt)
+          and given_up(was, rival, channels) < given_up(was, now, channels) {
+        brought_back(was, rival, goal, channels) < brought_back(was, now, goal, channels)
+      }
+    }
+}
+
+spec fn outranks(payload: Payload, one: Size, other: Size) -> Bool {
+  (payload.classes.get(one), payload.classes.get(other)) is (
+    some(:protected),
+    some(:standard | :preemptible),
+  ) | (some(:standard), some(:preemptible))
+}
+
+// Any way to bring back a channel that was passed over would cost one that it doesn't outrank.
+pub spec fn passes_over_no_higher_class(was: Payload, now: Payload, goal: Goal) -> Bool {
+  every rival: Payload, dark: Size {
+    if is_alternative(was, rival, goal.may_preempt)
+        and is_lost(was, goal, dark)
+        and not is_served(now, dark)
+        and is_served(rival, dark) {
+      any other: Size {
+        is_lost(was, goal, other)
+          and is_served(now, other)
+          and not is_served(rival, other)
+          and not outranks(was, dark, other)
+      }
+    }
+  }
+}
+
 // A recovery never costs a customer a channel that it must keep, or cuts one that it doesn't move.
 // It leaves the same channels muted and in the same classes, and it's the best there is.
 pub spec fn is_recovery(plan: Plan, goal: Goal) -> Bool {
@@ -61,6 +110,8 @@ pub spec fn is_recovery(plan: Plan, goal: Goal) -> Bool {
     and plan.end().classes == plan.start().classes
     and restores_some(plan.start(), plan.end(), goal)
     and is_unbeaten(plan.start(), plan.end(), goal)
+    and gives_up_only_at_need(plan.start(), plan.end(), goal)
+    and passes_over_no_higher_class(plan.start(), plan.end(), goal)
 }
 
 // Brings back the lost channels that the goal asks for. A channel that an operator has muted stays
@@ -107,6 +158,8 @@ pub fn plan_recovery(payload: Payload, goal: Goal) -> Plan {
   prove is_alternative(payload, plan.end(), goal.may_preempt)
     and restores_some(payload, plan.end(), goal)
   proof routes_bound_the_harm(payload, plan.end(), channels, routes)
+  proof nobody_is_given_up_needlessly(payload, plan.end(), goal)
+  proof no_higher_class_is_passed_over(payload, plan.end(), goal)
   plan
 }
 

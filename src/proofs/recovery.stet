@@ -38,3 +38,78 @@ proof fn nothing_can_be_restored(payload: Payload, goal: Goal, channels: [Size],
     if is_alternative(payload, rival, goal.may_preempt) { not restores_some(payload, rival, goal) }
   }
 }
+
+// What a preemption gives up and brings back is all in its harm.
+proof fn harm_of_preempting(was: Payload, now: Payload, goal: Goal, channels: [Size]) {
+  require goal.may_preempt, keeps_service(was, now, true)
+  require every channel in channels { is_served(was, channel) or is_lost(was, goal, channel) }
+
+  spec lost = harm_of(was, now, channels).lost
+  claim lost.protected + brought_back(was, now, goal, channels)
+    == channels.count(channel => is_lost(was, goal, channel))
+  claim lost.standard == 0 and lost.preemptible == given_up(was, now, channels)
+}
+
+proof fn nobody_is_given_up_needlessly(was: Payload, now: Payload, goal: Goal) {
+  require keeps_service(was, now, goal.may_preempt), is_unbeaten(was, now, goal)
+  claim gives_up_only_at_need(was, now, goal)
+
+  channels = at_stake(was, goal, was.size())
+  who_is_at_stake(was, goal, was.size())
+  if goal.may_preempt {
+    harm_of_preempting(was, now, goal, channels)
+    prove every rival: Payload {
+      if is_alternative(was, rival, true)
+          and given_up(was, rival, channels) < given_up(was, now, channels) {
+        brought_back(was, rival, goal, channels) < brought_back(was, now, goal, channels)
+      }
+    } by {
+      if is_alternative(was, rival, true) { harm_of_preempting(was, rival, goal, channels) }
+    }
+  } else {
+    prove given_up(was, now, channels) == 0
+  }
+}
+
+// A rival that also served `dark`, and lost none of its class or a higher one, would do less harm.
+proof fn serving_more_is_better(
+  was: Payload,
+  now: Payload,
+  rival: Payload,
+  channels: [Size],
+  dark: Size,
+) {
+  require channels.has(dark), dark < was.size(), is_served(rival, dark), not is_served(now, dark)
+  require every other in channels {
+    if is_served(now, other) and not outranks(was, dark, other) { is_served(rival, other) }
+  }
+
+  claim not harm_of(was, now, channels).is_at_most(harm_of(was, rival, channels))
+}
+
+proof fn no_higher_class_is_passed_over(was: Payload, now: Payload, goal: Goal) {
+  require is_unbeaten(was, now, goal)
+  claim passes_over_no_higher_class(was, now, goal)
+
+  channels = at_stake(was, goal, was.size())
+  who_is_at_stake(was, goal, was.size())
+  prove every rival: Payload, dark: Size {
+    if is_alternative(was, rival, goal.may_preempt)
+        and is_lost(was, goal, dark)
+        and not is_served(now, dark)
+        and is_served(rival, dark) {
+      any other in channels {
+        is_served(now, other) and not is_served(rival, other) and not outranks(was, dark, other)
+      }
+    }
+  } by {
+    if is_lost(was, goal, dark)
+        and not is_served(now, dark)
+        and is_served(rival, dark)
+        and every other in channels {
+          if is_served(now, other) and not outranks(was, dark, other) { is_served(rival, other) }
+        } {
+      serving_more_is_better(was, now, rival, channels, dark)
+    }
+  }
+}
