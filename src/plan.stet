@@ -54,6 +54,19 @@ pub spec fn Plan.cuts_only_whom_it_moves(self) -> Bool {
   }
 }
 
+// Nobody is cut until the last warmup is over.
+pub spec fn Plan.warms_before_it_cuts(self) -> Bool {
+  every at, step in @steps {
+    if step is :warm(_) {
+      every state in @states[..at + 2] {
+        every channel: Size {
+          if is_served(@start(), channel) { is_served(state, channel) }
+        }
+      }
+    }
+  }
+}
+
 // The channels whose paths the plan will change.
 pub fn Plan.rerouted(self) -> List<Size> {
   claim every channel: Size {

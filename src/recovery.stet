@@ -106,6 +106,7 @@ pub spec fn passes_over_no_higher_class(was: Payload, now: Payload, goal: Goal) 
 pub spec fn is_recovery(plan: Plan, goal: Goal) -> Bool {
   keeps_service(plan.start(), plan.end(), goal.may_preempt)
     and plan.cuts_only_whom_it_moves()
+    and plan.warms_before_it_cuts()
     and plan.end().drives == plan.start().drives
     and plan.end().classes == plan.start().classes
     and restores_some(plan.start(), plan.end(), goal)

@@ -15,6 +15,9 @@ type Moves { plan: Plan, routes: List<Route> }
   claim can_be_set(@routes, @plan.start())
   claim every state in @plan.states { heads_for(@routes, @plan.start(), state) }
   claim every state in @plan.states { powers_bystanders(@routes, @plan.start(), state) }
+  claim every at, step in @plan.steps {
+    if step is :warm(_) { has_only_warmed(@plan, at + 1) }
+  }
   claim unmutes_none(@plan.start(), @plan.end())
   claim every method {
     @routes == old @routes and @plan.start() == old @plan.start()
@@ -47,6 +50,7 @@ pub fn sequence(start: Payload, routes: [Route]) -> Plan {
 
   // Nor is any other that keeps its path.
   claim result.cuts_only_whom_it_moves()
+  claim result.warms_before_it_cuts()
   claim result.has_no_detours()
   claim start.has_rival(result.end())
 
@@ -73,17 +77,20 @@ pub fn sequence(start: Payload, routes: [Route]) -> Plan {
     finished_routes_stay(routes, start, state)
   }
 
+  proof warming_cuts_nobody(moves.plan)
   proof no_detours(routes, moves.plan)
   proof only_the_moved_are_cut(routes, moves.plan)
   moves.plan
 }
 
 fn Moves.warm_amplifiers(edit self) {
+  proved require @plan.steps.is_empty()
   claim are_warm(@routes, @plan.end())
   claim never panics
 
   for at in 0..@routes.size {
     invariant are_warm(@routes[..at], @plan.end())
+    invariant has_only_warmed(@plan, @plan.steps.size)
 
     amplifier = @routes[at].amplifier
     spec before = @plan.end()
@@ -299,6 +306,8 @@ fn Moves.take_step(edit self, step: Step) {
   proved require @plan.end().allows(step) and is_on_the_way(@routes, @plan.end(), step)
   proved require if step is :unmute(channel) { @plan.start().drives.get(channel) is some(:on) }
   proved require spares_bystanders(@routes, @plan.start(), step)
+  proved require if step is :warm(_) { has_only_warmed(@plan, @plan.steps.size) }
+  claim if step is :warm(_) { has_only_warmed(@plan, @plan.steps.size) }
   claim does_just(step, old @plan.end(), @plan.end())
   claim never panics
 

@@ -203,3 +203,27 @@ proof fn only_the_moved_are_cut(routes: [Route], plan: Plan) {
     channel.path_depends_on_its_switches(plan.start(), plan.end(), station)
   }
 }
+
+// The plan's first `count` steps have changed no switch, and cut no power.
+spec fn has_only_warmed(plan: Plan, count: Int) -> Bool {
+  every at, state in plan.states {
+    if at <= count { is_only_warmer(plan.start(), state) }
+  }
+}
+
+spec fn is_only_warmer(was: Payload, now: Payload) -> Bool {
+  now.drives == was.drives
+    and now.input == was.input
+    and now.output == was.output
+    and every station, amplifier in was.amplifiers {
+      if amplifier is :transmitting { now.amplifiers.get(station) is some(:transmitting) }
+    }
+}
+
+proof fn warming_cuts_nobody(plan: Plan) {
+  require every at, step in plan.steps {
+    if step is :warm(_) { has_only_warmed(plan, at + 1) }
+  }
+
+  claim plan.warms_before_it_cuts()
+}
