@@ -38,9 +38,13 @@ pub fn preview_lines(layout: Layout, order: Order, plan: Plan, warmup: Warmup) -
 
   claim every line in result { not line.has('\n') }
 
-  // The outages and the steps' times that it shows are the plan's.
+  // The outages, the classes and the steps' times that it shows are the plan's.
   claim every channel in plan.interrupted() {
     result.has(interrupt_line(layout, plan, channel, warmup))
+  }
+
+  claim if order is not :step(_) {
+    every channel in plan.left_dark() { result.has(dark_line(layout, plan, channel)) }
   }
 
   claim result.size > plan.steps.size and every at, time in plan.schedule(warmup) {
@@ -97,6 +101,8 @@ fn interrupt_line(layout: Layout, plan: Plan, channel: Size, warmup: Warmup) -> 
 fn dark_line(layout: Layout, plan: Plan, channel: Size) -> Text {
   proved require plan.end().has_channel(channel)
   claim is_about(result, "dark", channel) and not result.has('\n')
+  claim layout.customers.get(channel) is some(some(customer))
+    and result == "dark C{channel + 1} {customer} {plan.end().classes[channel].name}"
 
   "dark {class_line(layout, plan.end(), channel)}"
 }
