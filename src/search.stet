@@ -317,9 +317,7 @@ fn add_route(
   claim never panics
 
   var with_route = copy fixed, cost = so_far
-  for at, setting in route.settings {
-    invariant is_compatible(fixed, route.settings[..at])
-
+  for setting in route.settings {
     edit position = with_route[slot(setting.switch)]
     if position is none {
       position = setting.position

@@ -89,14 +89,13 @@ fn Moves.warm_amplifiers(edit self) {
   claim never panics
 
   for at in 0..@routes.size {
-    invariant are_warm(@routes[..at], @plan.end())
-    invariant has_only_warmed(@plan, @plan.steps.size)
+    // The routes so far have warm amplifiers, and nothing else has changed.
+    invariant are_warm(@routes[..at], @plan.end()) and has_only_warmed(@plan, @plan.steps.size)
 
     amplifier = @routes[at].amplifier
     spec before = @plan.end()
     prove before.amplifiers[amplifier] is not :failed
     if @plan.end().amplifiers[amplifier] is :off { @take_step(:warm(amplifier)) }
-    proof heads_on(@routes, old @plan.end(), before, @plan.end())
   }
 }
 
@@ -291,7 +290,6 @@ fn Moves.cut_power(edit self, switch: Switch) {
         }
       } by {
         prove are_set(route.settings, old @plan.end())
-        route_decides_path(route, before, before)
       }
 
       proof source_is_no_bystander(@routes, @plan.start(), before, source, switch)

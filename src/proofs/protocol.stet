@@ -11,23 +11,13 @@ spec fn is_armed_reply(lines: [Text], armed: Armed) -> Bool {
     and is_exact_preview(lines[1..].map(line => line.bytes), armed.order, armed.plan)
 }
 
-proof fn joined_lines_split(lines: [Text]) {
-  claim if lines.size > 0 and are_lines(lines) {
-    lines.join("\n").parts('\n') == lines.map(line => line.bytes)
-  }
-}
-
 proof fn framed_lines_split(prefix: [u8], lines: [Text]) {
   require not prefix.has('\n'), lines.size > 0, are_lines(lines)
   claim (prefix + lines.join("\n") + "\n").parts('\n')
     == [prefix + lines[0].bytes] + lines[1..].map(line => line.bytes) + [[]]
 
   first = prefix + lines[0].bytes
-  if lines.size == 1 {} else {
-    joined_lines_split(lines[1..])
-    prove prefix + lines.join("\n") == first + "\n" + lines[1..].join("\n")
-    parts_join(first, '\n', lines[1..].join("\n"))
-  }
+  if lines.size == 1 {} else { parts_join(first, '\n', lines[1..].join("\n")) }
 }
 
 // Neither the first line nor the empty one after the last names a channel.

@@ -108,10 +108,6 @@ proof fn joined_legs_are_followed(payload: Payload, input: Leg, output: Leg, rou
   leg_is_set(payload, :output, route.channel, output, output.settings[0].position, links_out)
   ring.leg_leads_in(payload.input, route.channel, input.settings[0].position, links_in)
   ring.leg_leads_out(payload.output, route.channel, output.settings[0].position, links_out)
-  hops_in = hops_from(payload.input, route.channel, :outer)
-  prove every at, hop in hops_in {
-    route.settings[at].switch == Switch { side: :input, station: hop.station }
-  }
 }
 
 proof fn joined_legs_are_open(payload: Payload, input: Leg, output: Leg, route: Route) {
@@ -155,8 +151,6 @@ proof fn rival_has_legs(
   ring.way_in_is_a_leg(rival.input, channel)
   ring.leg_leads_in(rival.input, channel, way_in, links_in)
   ring.way_out_is_a_leg(rival.output, amplifier, channel)
-  prove has_leg(rival.ring(:input), channel, way_in, links_in)
-    and has_leg(rival.ring(:output), channel, way_out, links_out)
   input = inputs.first_where(leg => leg.goes(way_in, links_in)) else return
   output = outputs.first_where(leg => leg.goes(way_out, links_out)) else return
   prove any route in routes { route.settings == input.settings + output.settings }
