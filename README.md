@@ -2,7 +2,8 @@
 
 A simulated satellite payload, commanded over UDP. Operators fail amplifiers and jam switches, and
 the simulator proposes a recovery that shuffles channels toward the spares, disturbing as few
-working ones as it can. A preview shows whom each plan affects before it's executed.
+working ones as it can. When the spares run out, customers' classes decide who is served. A preview
+shows whom each plan affects before it's executed.
 
 ## Try it
 
@@ -91,9 +92,9 @@ again.
 | `turn I3 up` | Turns a switch, in 0.5 s |
 
 A preview has the count of channels in service before and after, a `reroute` line for each channel
-whose path changes, an `interrupt` line for each that loses service, and the time at which each
-step takes effect. A recovery's preview also has a line such as `dark C7 Fjord standard`, just before
-the steps, for each unmuted channel that's out of service when the plan ends, asked for or not.
+whose path changes, an `interrupt` line for each that loses service, and the time at which each step
+takes effect. A recovery's preview also has a line such as `dark C7 Fjord standard`, just before the
+steps, for each unmuted channel that's out of service when the plan ends, asked for or not.
 
 The reasons for an error are `bad-request`, `no-such-unit`, `already-so`, `switch-powered`,
 `switch-jammed`, `no-load`, `amplifier-cold`, `amplifier-failed`, `not-protected`,
@@ -136,6 +137,8 @@ brings it back when it can.
 - The reply to `arm` has a `reroute` line for just the channels whose paths change at any point of
   the plan. It has an `interrupt` line for just those that are in service at its start, and out at
   some point, with each one's customer.
+- A recovery's has a `dark` line for just the unmuted channels that are out of service when the plan
+  ends, with each one's customer and class. No other preview has one.
 - An outage is the total time of the steps during which the channel is out, or `indefinitely` if the
   plan leaves it out. Each step takes the time given above, and takes effect when it's due.
 - The ticket in that reply stands for that plan and no other, until the server restarts. Executing
@@ -146,14 +149,19 @@ brings it back when it can.
   through the states that were previewed.
 - A plan can be canceled until one of its steps has taken effect, and not after.
 
-*A recovery*
+*A recovery, by `recover` or `preempt`*
 - Unless a plan is running, one is armed exactly when some setting of the switches would bring back
-  a channel that was asked for, and keep all the working ones. None of its steps is refused.
-- It drops no working channel, and interrupts none that it doesn't reroute. It ends with the same
-  channels muted as when it began.
-- No such setting brings back more of the channels that were asked for, or as many with fewer
-  working ones rerouted. That's among all settings that leave jammed switches where they are, and
-  use no failed amplifier.
+  a channel that was asked for, and keep all the working ones that it may not give up. None of its
+  steps is refused.
+- It gives up a working channel only under `preempt`, only if that channel is preemptible, and only
+  if no such setting gives up fewer and brings back as many of those that were asked for.
+- Any such setting that brings back a channel that was asked for and left dark would cost another
+  that was brought back, of the same class or a higher one.
+- No such setting does better by points 1 to 3 of "How a recovery chooses", or by their version for
+  `preempt`. That's among all settings that leave jammed switches where they are, and use no failed
+  amplifier.
+- It interrupts no channel that it doesn't reroute, and none until its warmups are over. It ends
+  with the same channels muted, and the same classes, as when it began.
 
 **Where the proofs stop:**
 - They start from a request as `parse_message` reads it, and end at the text of the reply. Reading
@@ -169,15 +177,18 @@ brings it back when it can.
 doesn't overflow. Working out a reply is proved to panic in no other way.
 
 **Only tested:**
-- Ties between recoveries go by cold amplifiers, then turns, then loss. The whole ranking is compared
-  with every setting of the switches on up to 5 stations, and with every combination of paths on up
-  to 16, with jammed and unalike switches. On the default ring that includes every set of up to
-  three failures.
-- A recovery cuts each working channel at most once, and never for a warmup.
-- The rest of the replies' text: the telemetry, a preview's `service` line, the rest of its `reroute`
-  and `step` lines, a ticket's progress, and which reason an error gives. One test executes previews
-  on random rings, and checks each outage and the plan's progress by polling `status`.
+- The last ties between recoveries go by cold amplifiers, then turns, then loss. The whole ranking
+  is compared with every setting of the switches on up to 5 stations, and with every combination of
+  paths on up to 16, with jammed and unalike switches. On the default ring that includes every set
+  of up to three failures. With mixed classes, and for `preempt`, it's every setting on up to 4
+  stations, and every combination of paths on up to 10 and on the default ring.
+- A recovery cuts each working channel at most once.
+- The rest of the replies' text: the telemetry and `classes`, a preview's `service` line, the rest
+  of its `reroute` and `step` lines, the order of its `dark` lines, a ticket's progress, and which
+  reason an error gives. Two tests execute previews on random rings, and check each outage and the
+  plan's progress by polling `status`.
 - A ticket from before a restart is refused. That's by chance: each plan that has been armed since
   has about one chance in 800,000 of having its number.
 
-At 64 stations, the widest search that we tried took about 0.1 s, during which other requests wait.
+At 64 stations, the widest search that we tried, with any classes, took about 0.1 s, during which
+other requests wait.
