@@ -52,12 +52,12 @@ pub spec fn is_unbeaten(was: Payload, now: Payload, goal: Goal) -> Bool {
   }
 }
 
-pub spec fn given_up(was: Payload, now: Payload, stations: [Size]) -> Int {
-  stations.count(channel => is_served(was, channel) and not is_served(now, channel))
+pub spec fn given_up(was: Payload, now: Payload, channels: [Size]) -> Int {
+  channels.count(channel => is_served(was, channel) and not is_served(now, channel))
 }
 
-pub spec fn brought_back(was: Payload, now: Payload, goal: Goal, stations: [Size]) -> Int {
-  stations.count(channel => is_lost(was, goal, channel) and is_served(now, channel))
+pub spec fn brought_back(was: Payload, now: Payload, goal: Goal, channels: [Size]) -> Int {
+  channels.count(channel => is_lost(was, goal, channel) and is_served(now, channel))
 }
 
 // Only `preempt` gives up a channel, only a preemptible one, and only if giving up fewer would
@@ -78,10 +78,11 @@ pub spec fn gives_up_only_at_need(was: Payload, now: Payload, goal: Goal) -> Boo
 }
 
 spec fn outranks(payload: Payload, one: Size, other: Size) -> Bool {
-  (payload.classes.get(one), payload.classes.get(other)) is (
-    some(:protected),
-    some(:standard | :preemptible),
-  ) | (some(:standard), some(:preemptible))
+  match payload.classes.get(one) {
+    some(:protected) => payload.classes.get(other) is some(:standard | :preemptible)
+    some(:standard) => payload.classes.get(other) is some(:preemptible)
+    some(:preemptible) | none => false
+  }
 }
 
 // Any way to bring back a channel that was passed over would cost one that it doesn't outrank.

@@ -80,7 +80,8 @@ def channels(stations):
 
 def the_widest_preemption():
     """Every channel may be left out: one is lost, and any of the rest may be given up."""
-    with server([NAME] * 64, "--protected", "C32", "--preemptible", channels({*range(1, 65)} - {32})):
+    others = channels(station for station in range(1, 65) if station != 32)
+    with server([NAME] * 64, "--protected", "C32", "--preemptible", others):
         command("fail A32")
         _, preview = arm("preempt")
         assert "\nservice 63 -> 63 of 64\n" in preview, preview
