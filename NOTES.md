@@ -1,7 +1,10 @@
 # Notes
 
 ## Open questions
-None.
+- **What should `home` do when one of its switches can't turn?** The ticket's refusals leave this
+  out, but its steps would break rule 1 or 7. After `fail A3` and `recover`, say, Cobalt's signal
+  passes through Ember's switches, and rule 12 forbids `home C5` to mute it. For now it's refused
+  with `switch-powered` or `switch-jammed`, so Cobalt has to go home first.
 
 ## Rules that must always hold
 1. A switch never turns while power is passing through it.
@@ -18,7 +21,9 @@ None.
 7. A jammed switch never turns.
 8. An amplifier transmits only after its whole warmup.
 9. No customer is brought back in place of one of a higher class that I also asked for.
-10. The `dark` lines name exactly the unmuted channels that the plan leaves out of service.
+10. A recovery's `dark` lines name exactly the unmuted channels that the plan leaves out of service.
+11. When a `home` plan ends, the channel is in service on its own amplifier, at 0.25 dB.
+12. `home` mutes only the channel that I named, and not until the warmup is over.
 
 ## Other rules
 "A recovery" is either `recover` or `preempt`.
@@ -41,6 +46,11 @@ None.
   channel that reaches no amplifier can still show a margin.
 - A channel that's over the loss budget counts as lost, and not as working.
 - An amplifier that a recovery stops and doesn't use again stays on standby. A repaired one is off.
+- If no other refusal applies to a `home`, it gets the one that its first impossible `turn` would
+  get by hand. A switch that's already straight never stops it, jammed or powered.
+- `home` stops no amplifier but the one that the channel reaches. Any other that transmits through
+  the switch to be turned gets it refused, even one that serves nobody.
+- `home` may change the path of another channel that's muted or lost, which gets a `reroute` line.
 - A jammed switch still passes signals in the position that it has.
 - Nothing can be armed while a plan runs, not even a fault. To rehearse a spare that fails during
   its warmup, cancel the plan first, which leaves the spare off.
