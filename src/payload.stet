@@ -43,6 +43,7 @@ pub type Refusal =
   | no_load
   | amplifier_cold
   | amplifier_failed
+  | channel_muted
 
 pub type Payload {
   pub readonly drives: List<Drive>,

@@ -13,7 +13,7 @@ import ./sequence { sequence }
 // and may give up preemptible channels for them.
 pub data Goal { only: Size? = none, may_preempt: Bool = false }
 
-pub type RecoveryRefusal = not_protected | nothing_to_recover | channel_muted | no_route
+pub type RecoveryRefusal = not_protected | nothing_to_recover | no_route
 
 // An operator wants this channel back.
 pub spec fn is_lost(payload: Payload, goal: Goal, channel: Size) -> Bool {
@@ -173,7 +173,7 @@ fn lost_channels(payload: Payload, goal: Goal) -> List<Size> {
   if goal.only is some(channel) {
     if not payload.has_channel(channel) { fail Refusal.no_such_unit }
     if not goal.admits(payload.classes[channel]) { fail RecoveryRefusal.not_protected }
-    if payload.drives[channel] is :muted { fail RecoveryRefusal.channel_muted }
+    if payload.drives[channel] is :muted { fail Refusal.channel_muted }
   }
 
   lost = channels_of(payload).filter(channel => {

@@ -63,9 +63,7 @@ test "a recovery that can do nothing says why" {
     only: 0,
   }) fails RecoveryRefusal.nothing_to_recover
 
-  expect plan_recovery(payload_of("cc.", [:mute(0)]), Goal {
-    only: 0,
-  }) fails RecoveryRefusal.channel_muted
+  expect plan_recovery(payload_of("cc.", [:mute(0)]), Goal { only: 0 }) fails Refusal.channel_muted
 
   expect plan_recovery(payload_of("cc."), Goal { only: each(2, 3) }) fails Refusal.no_such_unit
   expect plan_recovery(
@@ -106,7 +104,7 @@ test "`preempt` gives the first refusal that applies" {
   first = Goal { ..preempt, only: 0 }
   expect plan_recovery(payload, first) fails RecoveryRefusal.not_protected
   payload.apply(:class(0, :protected))
-  expect plan_recovery(payload, first) fails RecoveryRefusal.channel_muted
+  expect plan_recovery(payload, first) fails Refusal.channel_muted
   expect plan_recovery(payload, preempt) fails RecoveryRefusal.nothing_to_recover
   payload.apply(:unmute(0))
   expect plan_recovery(payload, first) fails RecoveryRefusal.nothing_to_recover

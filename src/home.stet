@@ -1,0 +1,71 @@
+// Plans a channel's move back to its own station's amplifier.
+import ./channel { amplifier_reached, hundredths_lost, is_in_service, is_served, path_of }
+import ./payload { Payload, Refusal, Side, Switch }
+import ./plan { Plan }
+
+pub spec fn can_go_home(payload: Payload, channel: Size) -> Bool {
+  payload.drives.get(channel) is some(:on)
+    and payload.amplifiers.get(channel) is not some(:failed)
+    and not is_home(payload, channel)
+    and can_straighten(payload, Switch { side: :input, station: channel }, channel)
+    and can_straighten(
+      payload,
+      Switch { side: :output, station: channel },
+      amplifier_reached(payload, channel),
+    )
+}
+
+spec fn is_home(payload: Payload, channel: Size) -> Bool {
+  is_served(payload, channel)
+    and payload.input.get(channel) is some(:straight)
+    and payload.output.get(channel) is some(:straight)
+}
+
+// The switch is straight already, or is free to turn once this one source of power has stopped.
+spec fn can_straighten(payload: Payload, switch: Switch, stopped: Size?) -> Bool {
+  payload.position_of(switch) is some(:straight)
+    or (not payload.jammed.has(switch) and every source in 0..payload.size() {
+      source == stopped or not payload.sends_power(source, switch)
+    })
+}
+
+// The channel ends in service on its own amplifier, at 0.25 dB.
+pub spec fn is_homecoming(plan: Plan, channel: Size) -> Bool {
+  is_served(plan.end(), channel)
+    and amplifier_reached(plan.end(), channel) == channel
+    and hundredths_lost(plan.end(), channel) == 25
+}
+
+// It stops only the channel's own signal and the amplifier that it reaches. So if a switch that has
+// to turn carries any other power, or is jammed, the interlocks refuse the whole plan.
+pub fn plan_home(payload: Payload, channel: Size) -> Plan fails Refusal {
+  claim if succeeds { result.start() == payload and result.has_no_detours() }
+  claim if succeeds { is_homecoming(result, channel) }
+  claim succeeds == can_go_home(payload, channel)
+  claim never panics
+  claim terminates
+
+  if not payload.has_channel(channel) { fail :no_such_unit }
+  if payload.drives[channel] is :muted { fail :channel_muted }
+  if payload.amplifiers[channel] is :failed { fail :amplifier_failed }
+  is_straight = payload.input[channel] is :straight and payload.output[channel] is :straight
+  if is_straight and is_in_service(payload, channel) { fail :already_so }
+
+  var plan = Plan(payload)
+  if payload.amplifiers[channel] is :off { plan.add(:warm(channel)) }
+  plan.add(:mute(channel))
+  if path_of(payload, channel).amplifier() is some(reached)
+      and payload.amplifiers[reached] is :transmitting {
+    plan.add(:standby(reached))
+  }
+
+  straighten(edit plan, Switch { side: :input, station: channel })
+  straighten(edit plan, Switch { side: :output, station: channel })
+  if plan.end().amplifiers[channel] is :standby { plan.add(:transmit(channel)) }
+  plan.add(:unmute(channel))
+  plan
+}
+
+fn straighten(edit plan: Plan, switch: Switch) fails Refusal {
+  if plan.end().position(switch) is not :straight { plan.add(:turn(switch, :straight)) }
+}
