@@ -84,6 +84,7 @@ again.
 |-|-|
 | `recover`, `recover C3` | Brings back every lost channel that it can, or just that one |
 | `preempt`, `preempt C8` | The same for protected channels, and it may give up preemptible ones |
+| `home C3` | Moves a channel to its own station's amplifier, whether it's in service or lost |
 | `fail A3`, `repair A3`, `jam I3`, `unjam O3` | Injects or clears a fault, at once |
 | `class C3 protected` | Changes a channel's class, at once |
 | `mute C3`, `unmute C3` | Stops or starts a channel's signal, in 0.1 s |
@@ -113,6 +114,22 @@ The reasons for an error are `bad-request`, `no-such-unit`, `already-so`, `switc
 fewest preemptible ones, and then goes by points 2 to 4 for the channels that it keeps. A channel
 that's given up is previewed as interrupted `indefinitely`. It ends unmuted, so a later `recover`
 brings it back when it can.
+
+## Sending a channel home
+
+`home C3` chooses nothing. It takes these steps, leaving out any that would change nothing:
+1. `warm` the channel's own amplifier.
+2. `mute` the channel.
+3. `standby` the amplifier that it reaches now, which stays warm for the next recovery.
+4. `turn` its own input switch `straight`, and then its own output switch.
+5. `transmit` on its own amplifier.
+6. `unmute` the channel.
+
+It's refused with the first of these that applies: `busy`, `no-such-unit`, `channel-muted`,
+`amplifier-failed` (its own has), and `already-so` (it's in service, with both of its own switches
+straight). After those, it gets `switch-jammed` or `switch-powered` if a switch that has to turn is
+jammed, or carries power that steps 2 and 3 don't stop. So undo a shuffle from the repaired end: in
+the example above, after `repair A3`, send C3 home and then C5.
 
 ## How sure it is
 

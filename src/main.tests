@@ -302,6 +302,128 @@ test "contracts are honored as the spares run out" {
   })
 }
 
+// A preview's lines, without the first.
+fn preview_of(order: Str) -> List<Text> {
+  preview = send("1 arm {order}")
+  _ = ticket_in(preview)
+  preview.lines()[1..].map(line => "{line}")
+}
+
+// Starts where "contracts are honored as the spares run out" ends, with a warmup of 2 s.
+fn with_spares_used_up(scenario: fn()) {
+  with_options(["--protected", "C3,C8", "--preemptible", "C1,C12", "--warmup", "2s"], () => {
+    for order in ["fail A3", "recover", "fail A13", "recover", "fail A7", "fail A8", "recover"] {
+      command(order)
+    }
+
+    for order in ["fail A6", "class C12 standard", "class C1 standard", "class C9 preemptible"] {
+      command(order)
+    }
+
+    for order in ["preempt C8", "repair A8", "recover", "repair A7", "recover"] { command(order) }
+    scenario()
+  })
+}
+
+test "channels go home as their amplifiers are repaired" {
+  with_spares_used_up(() => {
+    expect_refusal("home C3", "amplifier-failed")
+    expect_refusal("home C2", "already-so")
+    for order in ["home C6", "home C16"] { expect_refusal(order, "no-such-unit") }
+    for order in ["home", "home A3", "home C3 C1"] { expect_refusal(order, "bad-request") }
+
+    // The customer stays on the air during the warmup, and a cancel then leaves no trace.
+    command("repair A3")
+    preview = preview_of("home C3")
+    expect preview == [
+      "service 12 -> 12 of 12",
+      "reroute C3 Cobalt A1 1.65dB in-service -> A3 0.25dB in-service",
+      "interrupt C3 Cobalt 1.3s",
+      "step 2.0s warm A3",
+      "step 2.1s mute C3",
+      "step 2.2s standby A1",
+      "step 2.7s turn I3 straight",
+      "step 3.2s turn O3 straight",
+      "step 3.3s transmit A3",
+      "step 3.4s unmute C3",
+    ]
+    ticket = ticket_in(send("1 arm home C3"))
+    hardware = send("2 hardware")
+    expect send("3 execute {ticket}") == "ok 3 running {ticket} step 1 of 7 3.4s left\n"
+    wait(1s)
+    expect send("4 status").contains("\nC3 Cobalt A1 1.65dB in-service\n")
+    expect_refusal("home C2", "busy")
+    expect send("5 cancel {ticket}") == "ok 5 canceled {ticket}\n"
+    wait(10s)
+    expect send("2 hardware") == hardware
+
+    expect preview_of("home C3") == preview
+    command("home C3")
+    expect send("1 status").contains("\nC3 Cobalt A3 0.25dB in-service\n")
+    expect send("2 hardware").contains("\nI1 down powered | A1 standby | O1 down powered\n")
+    expect_refusal("home C3", "already-so")
+
+    // The amplifier that C3 left is still warm.
+    expect preview_of("home C1") == [
+      "service 12 -> 12 of 12",
+      "reroute C1 Aurora A15 0.95dB in-service -> A1 0.25dB in-service",
+      "interrupt C1 Aurora 1.3s",
+      "step 0.1s mute C1",
+      "step 0.2s standby A15",
+      "step 0.7s turn I1 straight",
+      "step 1.2s turn O1 straight",
+      "step 1.3s transmit A1",
+      "step 1.4s unmute C1",
+    ]
+    command("home C1")
+    expect send("1 hardware").ends_with("\nI15 down | A15 standby | O15 down\n")
+
+    // A lost channel goes home too, and its preview says nothing of another that's lost.
+    command("mute C13")
+    expect_refusal("home C13", "channel-muted")
+    for order in ["unmute C13", "repair A13", "fail A11", "fail A14"] { command(order) }
+    expect preview_of("home C13") == [
+      "service 10 -> 11 of 12",
+      "reroute C13 Kelp A11 1.65dB amplifier-failed -> A13 0.25dB in-service",
+      "step 2.0s warm A13",
+      "step 2.1s mute C13",
+      "step 2.6s turn I13 straight",
+      "step 3.1s turn O13 straight",
+      "step 3.2s transmit A13",
+      "step 3.3s unmute C13",
+    ]
+    command("home C13")
+
+    // The spare that C1 left serves the next recovery.
+    expect not preview_of("recover")
+      .any(line => line.contains(" warm ") or line.starts_with("interrupt "))
+    command("recover")
+    expect send("1 status").contains("\nC14 Lumen A15 0.95dB in-service\n")
+
+    command("off A9")
+    expect preview_of("home C9") == [
+      "service 11 -> 12 of 12",
+      "step 2.0s warm A9",
+      "step 2.1s mute C9",
+      "step 2.2s transmit A9",
+      "step 2.3s unmute C9",
+    ]
+    command("home C9")
+    expect send("1 status").count(" in-service\n") == 12
+  })
+}
+
+test "a shuffle is undone from the repaired end, and never through a jammed switch" {
+  with_server(default_layout, () => {
+    first = send("1 status")
+    for order in ["fail A3", "recover", "repair A3", "jam O3"] { command(order) }
+    expect_refusal("home C5", "switch-powered")
+    expect_refusal("home C3", "switch-jammed")
+    for order in ["unjam O3", "home C3", "home C5"] { command(order) }
+    expect send("1 status") == first
+  })
+}
+
 test "an amplifier takes the warmup that the option gives" {
   with_options(["--warmup", "7.5s"], () => {
     ticket = ticket_in(send("1 arm warm A6"))
@@ -394,6 +516,23 @@ test "a preemption races a change of class, and never cuts a channel that has be
     wait(10s)
     expect send("3 classes").contains("C2 Bob standard") == (winner == 1)
     expect send("4 status").contains("C2 Bob A2 0.25dB in-service") == (winner == 1)
+  })
+}
+
+test "a move home races a failure, and never leaves a working spare for a failed amplifier" {
+  with_server("Ann,spare", () => {
+    for order in ["fail A1", "recover", "repair A1"] { command(order) }
+    tickets = ["home C1", "fail A1"].map(order => ticket_in(send("1 arm {order}")))
+    for i in 0..2 { udp_connect_to("operator-{i}", 8090) }
+    replies = simulate(only: [], () => {
+      tasks.map_index(2, i => send("2 execute {tickets[i]}", "operator-{i}"))
+    })
+
+    winner = replies.find_where(reply => reply.starts_with("ok 2 ")) else panic("none ran")
+    expect replies[1 - winner] == "error 2 not-armed\n"
+    wait(200s)
+    outcomes = ["C1 Ann A1 0.25dB in-service", "C1 Ann A2 0.95dB in-service"]
+    expect send("3 status") == lines(["ok 3 idle", outcomes[winner]])
   })
 }
 

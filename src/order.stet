@@ -1,14 +1,16 @@
 // What an operator can arm, and the plan that carries it out.
+import ./home { can_go_home, is_homecoming, plan_home }
 import ./payload { Payload, Step }
 import ./plan { Plan }
 import ./recovery { Goal, can_recover, is_recovery, plan_recovery }
 
-pub type Order = step(Step) | recover(Goal)
+pub type Order = step(Step) | recover(Goal) | home(channel: Size)
 
 pub spec fn Order.is_possible(self, payload: Payload) -> Bool {
   match self {
     :step(step) => payload.allows(step)
     :recover(goal) => can_recover(payload, goal)
+    :home(channel) => can_go_home(payload, channel)
   }
 }
 
@@ -17,6 +19,7 @@ pub spec fn Order.is_carried_out_by(self, plan: Plan) -> Bool {
   match self {
     :step(step) => plan.steps == [step]
     :recover(goal) => is_recovery(plan, goal)
+    :home(channel) => is_homecoming(plan, channel)
   }
 }
 
@@ -34,5 +37,6 @@ pub fn plan_for(payload: Payload, order: Order) -> Plan {
       plan
     }
     :recover(goal) => plan_recovery(payload, goal)
+    :home(channel) => plan_home(payload, channel)
   }
 }

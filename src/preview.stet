@@ -27,7 +27,7 @@ pub spec fn is_exact_preview(lines: [[u8]], order: Order, plan: Plan) -> Bool {
     is_dark = plan.end().drives.get(channel) is some(:on) and not is_served(plan.end(), channel)
     names(lines, "reroute", channel) == is_rerouted
       and names(lines, "interrupt", channel) == is_interrupted
-      and names(lines, "dark", channel) == (is_dark and order is not :step(_))
+      and names(lines, "dark", channel) == (is_dark and order is :recover(_))
   }
 }
 
@@ -43,7 +43,7 @@ pub fn preview_lines(layout: Layout, order: Order, plan: Plan, warmup: Warmup) -
     result.has(interrupt_line(layout, plan, channel, warmup))
   }
 
-  claim if order is not :step(_) {
+  claim if order is :recover(_) {
     every channel in plan.left_dark() { result.has(dark_line(layout, plan, channel)) }
   }
 
@@ -53,7 +53,7 @@ pub fn preview_lines(layout: Layout, order: Order, plan: Plan, warmup: Warmup) -
 
   rerouted = plan.rerouted()
   interrupted = plan.interrupted()
-  left_dark: List<Size> = if order is :step(_) { [] } else { plan.left_dark() }
+  left_dark: List<Size> = if order is :recover(_) { plan.left_dark() } else { [] }
   times = plan.schedule(warmup)
   service = service_line(plan)
   reroutes = rerouted.map(channel => reroute_line(layout, plan, channel))

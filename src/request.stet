@@ -52,6 +52,7 @@ fn parse_request(words: [Str]) -> Request? {
     ["arm", "preempt"] => :arm(:recover(Goal { may_preempt: true }))
     ["arm", "preempt", channel] =>
       :arm(:recover(Goal { only: try parse_channel(channel), may_preempt: true }))
+    ["arm", "home", channel] => :arm(:home(try parse_channel(channel)))
     ["arm", ..] => :arm(:step(try parse_step(words[1..])))
     ["execute", ticket] => :execute(Ticket(try ticket.parse_digits(10)))
     ["cancel", ticket] => :cancel(Ticket(try ticket.parse_digits(10)))
