@@ -1,6 +1,6 @@
 // A slow, plain model of the payload, written from README.md. It reads a Payload's fields, and
 // calls none of the program's code.
-import ./payload { Class, Payload, Side, Switch }
+import ./payload { Class, Payload, Refusal, Side, Step, Switch }
 import ./ring { Position }
 
 // A switch's ports are numbered 0 (outer), 1 (above), 2 (amplifier) and 3 (below).
@@ -88,6 +88,51 @@ pub fn is_harmful(was: Payload, now: Payload) -> Bool {
   }
 
   false
+}
+
+pub type Homecoming = planned(List<Step>) | refused(Refusal)
+
+pub fn model_home(payload: Payload, channel: Size) -> Homecoming {
+  drive = payload.drives.get(channel) else :no_channel
+  if drive is :no_channel { return :refused(:no_such_unit) }
+  if drive is :muted { return :refused(:channel_muted) }
+  own = payload.amplifiers[channel]
+  if own is :failed { return :refused(:amplifier_failed) }
+  turns = [(Side.input, payload.input), (Side.output, payload.output)].filter(
+    ((_, ring)) => ring[channel] is not :straight
+  )
+  if turns.is_empty() and model_serves(payload, channel) { return :refused(:already_so) }
+
+  var steps: List<Step> = if own is :off { [:warm(channel)] } else { [] }
+  var drives = copy payload.drives, amplifiers = copy payload.amplifiers
+  steps.push(:mute(channel))
+  drives[channel] = :muted
+  way_in = walk(payload.input, channel, 0)
+  if way_in.end_port == 2 and amplifiers[way_in.end()] is :transmitting {
+    steps.push(:standby(way_in.end()))
+    amplifiers[way_in.end()] = :standby
+  }
+
+  for (side, ring) in turns {
+    switch = Switch { side, station: channel }
+    if payload.jammed.has(switch) { return :refused(:switch_jammed) }
+    for source in 0..ring.size {
+      (is_on, port) = if side is :input {
+        (drives[source] is :on, 0)
+      } else {
+        (amplifiers[source] is :transmitting, 2)
+      }
+
+      if is_on and walk(ring, source, port).stations.has(channel) {
+        return :refused(:switch_powered)
+      }
+    }
+
+    steps.push(:turn(switch, :straight))
+  }
+
+  if amplifiers[channel] is not :transmitting { steps.push(:transmit(channel)) }
+  :planned(steps + [:unmute(channel)])
 }
 
 // Every way to set a ring's switches that leaves the jammed ones where they are.

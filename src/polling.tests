@@ -139,3 +139,22 @@ test "the telemetry shows just what a preemption previewed, and the recovery aft
 
   expect given_up >= 15
 }
+
+test "the telemetry shows just what a move home previewed" {
+  set_time_limit(120s)
+  var rng = random.new(10), outages = 0
+  for _ in 0..100 {
+    var payload = random_payload(edit rng, 2 + rng.below(14))
+    for _ in 0..rng.below(payload.size()) { meddle(edit rng, edit payload) }
+
+    var operator = operator_of(payload, tick * rng.below(4))
+    failed = 1 + rng.below(payload.size())
+    for order in ["fail A{failed}", "recover", "repair A{failed}"] {
+      _ = operator.check_order(order)
+    }
+
+    for station in 1..=payload.size() { outages += operator.check_order("home C{station}") }
+  }
+
+  expect outages >= 30
+}

@@ -12,6 +12,7 @@ type Event =
   | arm_failure(Station)
   | arm_recovery(Station?)
   | arm_preemption(Station?)
+  | arm_home(Station)
   | arm_class(Station, Class)
   | execute(RecentTicket)
   | cancel(RecentTicket)
@@ -27,6 +28,7 @@ fn words_of(event: Event) -> Text {
     :arm_recovery(none) => "arm recover"
     :arm_preemption(some(station)) => "arm preempt C{station + 1}"
     :arm_preemption(none) => "arm preempt"
+    :arm_home(station) => "arm home C{station + 1}"
     :arm_class(station, class) => "arm class C{station + 1} {class.name}"
     :execute(ticket) => "execute {ticket}"
     :cancel(ticket) => "cancel {ticket}"

@@ -1,12 +1,14 @@
-// Rehearses random failures, and compares each recovery and its preview with the plain model.
+// Rehearses random failures, and compares each plan and its preview with the plain model.
 import random
 import ./channel { channels_of }
+import ./home { plan_home }
 import ./layout { Layout, default_layout }
 import ./mishaps { draw_classes, fail_one, meddle, random_payload }
 import ./model {
-  Score, best_score, best_score_by_paths, in_class, is_harmful, model_path, model_serves,
-  working_paths,
+  Score, best_score, best_score_by_paths, in_class, is_harmful, model_home, model_path,
+  model_serves, working_paths,
 }
+import ./order { Order }
 import ./payload { Payload }
 import ./plan { Plan }
 import ./preview { preview_lines }
@@ -24,7 +26,7 @@ fn named(preview: [Text], kind: Str) -> List<Int> {
   })
 }
 
-fn check_plan(plan: Plan, goal: Goal) {
+fn check_plan(plan: Plan, order: Order) {
   start = plan.start()
   for at in 1..plan.states.size { expect not is_harmful(plan.states[at - 1], plan.states[at]) }
 
@@ -39,12 +41,14 @@ fn check_plan(plan: Plan, goal: Goal) {
   })
 
   layout = Layout { customers: List.filled(start.size(), "Ann") }
-  preview = preview_lines(layout, :recover(goal), plan, 1h)
+  preview = preview_lines(layout, order, plan, 1h)
   expect named(preview, "reroute") == moved and named(preview, "interrupt") == cut
-  expect named(preview, "dark") == lost_in(plan.end(), none)
+  expect named(preview, "dark") == if order is :recover(_) { lost_in(plan.end(), none) } else { [] }
+
+  // A channel that's sent home is muted, even if it has no switch to turn.
   changes = preview.filter(line => not line.starts_with("dark "))
   expect stations_where(start, channel => changes.any(line => line.words().has("C{channel + 1}")))
-    == moved
+    == stations_where(start, channel => moved.has(channel) or order == :home(channel))
 
   // Whoever is cut is cut only once, and not for a warmup. They come back unless they're given up.
   for channel in cut {
@@ -55,7 +59,8 @@ fn check_plan(plan: Plan, goal: Goal) {
       if step is :warm(_) { expect model_serves(plan.states[at + 1], channel) }
     }
 
-    if goal.may_preempt and start.classes[channel] is :preemptible and served == [true, false] {
+    may_preempt = order is :recover(goal) and goal.may_preempt
+    if may_preempt and start.classes[channel] is :preemptible and served == [true, false] {
       expect preview.has("interrupt C{channel + 1} Ann indefinitely")
     } else {
       expect served == [true, false, true]
@@ -70,7 +75,7 @@ fn check_plan(plan: Plan, goal: Goal) {
 fn recover(edit payload: Payload, only: Size?, lost: [Int], may_preempt: Bool = false) -> Score {
   goal = Goal { only, may_preempt }
   plan = plan_recovery(payload, goal) catch _ { Plan(payload) }
-  check_plan(plan, goal)
+  check_plan(plan, :recover(goal))
   payload = plan.end()
   served = working_paths(payload)
     .filter(((channel, _)) => { lost.has(channel) or model_serves(plan.start(), channel) })
@@ -283,4 +288,40 @@ test "on a ring of any size, a recovery is safe, matches its preview and leaves 
     lost = lost_in(payload, none)
     expect recover(edit payload, none, lost).still_lost() == lost.size
   }
+}
+
+// Sends a channel home if it can, and returns what came of that.
+fn send_home(edit payload: Payload, channel: Size) -> Text {
+  expected = model_home(payload, channel)
+  plan = plan_home(payload, channel) catch refusal {
+    expect expected == :refused(refusal)
+    return refusal.name
+  }
+
+  expect expected == :planned(plan.steps)
+  check_plan(plan, :home(channel))
+  payload = plan.end()
+  path = model_path(payload.input, payload.output, channel)
+  expect model_serves(payload, channel) and path.hundredths() == 25
+  expect plan.interrupted().all(cut => cut == channel)
+  if plan.rerouted().any(other => other != channel) { "moved another" } else { "moved no other" }
+}
+
+test "on up to 16 stations in any state, home does what the model does" {
+  set_time_limit(120s)
+  var rng = random.new(9), outcomes = Map<Text, Int>()
+  for round in 0..900 {
+    var payload = random_payload(edit rng, 2 + round % 15)
+    for _ in 0..3 {
+      for _ in 0..=rng.below(2) { fail_one(edit rng, edit payload) }
+      _ = recover(edit payload, none, lost_in(payload, none))
+      for _ in 0..rng.below(4 * payload.size()) { meddle(edit rng, edit payload) }
+      for _ in 0..payload.size() {
+        outcomes.increment(send_home(edit payload, rng.below(payload.size() + 1)))
+      }
+    }
+  }
+
+  // That's both kinds of plan, and six refusals.
+  expect outcomes.size == 8 and outcomes.all((_, count) => count >= 30)
 }
