@@ -34,7 +34,7 @@ def arm(order):
     began = time.monotonic()
     preview = ask(f"arm {order}")
     assert preview.startswith("ok 1 armed "), preview
-    if order in ("recover", "preempt"):
+    if order.split()[0] in ("recover", "preempt", "home"):
         took = time.monotonic() - began
         print(f"{order}: {len(preview)} bytes of preview in {took:.3f} s")
         assert took < 1, took
@@ -112,6 +112,19 @@ def the_widest_search_with_classes():
         assert arm("preempt")[1].count("\ndark ") == 42
 
 
+def the_longest_way_home():
+    """A channel's signal goes all the way around both rings."""
+    with server([NAME] * 64):
+        first = ask("status")
+        for order in ("mute C64", "off A64", "turn I64 up", "turn O64 up", "unmute C64"):
+            command(order)
+        assert ask("trace C64").count(" -> ") == 130
+        ticket, preview = arm("home C64")
+        assert "\nservice 63 -> 64 of 64\n" in preview, preview
+        execute(ticket)
+        assert ask("status") == first
+
+
 def many_operators_share_one_recovery():
     with server([NAME, "spare"] * 32), ThreadPoolExecutor(20) as operators:
         command("fail A1")
@@ -144,5 +157,6 @@ the_widest_search()
 the_widest_preemption()
 half_of_the_ring_is_given_up()
 the_widest_search_with_classes()
+the_longest_way_home()
 many_operators_share_one_recovery()
 bad_options_are_refused()
