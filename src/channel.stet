@@ -42,6 +42,7 @@ pub fn path_of(payload: Payload, channel: Size) -> SignalPath {
         []
       }
 
+  claim result.amplifier() == amplifier_reached(payload, channel)
   claim result.loss().units == hundredths_lost(payload, channel)
   claim never panics
 
@@ -180,6 +181,16 @@ pub fn channels_of(payload: Payload) -> List<Size> {
 pub proof fn amplifiers_are_not_shared(payload: Payload, one: Size, other: Size) {
   require is_served(payload, one), is_served(payload, other), one != other
   claim amplifier_reached(payload, one) != amplifier_reached(payload, other)
+}
+
+// Two channels' signals never reach the same amplifier, whether they're served or not.
+pub proof fn inputs_are_not_shared(payload: Payload, one: Size, other: Size) {
+  require one != other, amplifier_reached(payload, other) is not none
+  claim amplifier_reached(payload, one) != amplifier_reached(payload, other)
+
+  if amplifier_reached(payload, one) is not none {
+    ring.ways_in_end_apart(payload.input, one, other)
+  }
 }
 
 pub proof fn path_depends_on_its_switches(was: Payload, now: Payload, channel: Int) {

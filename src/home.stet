@@ -1,7 +1,10 @@
 // Plans a channel's move back to its own station's amplifier.
+part proofs/home
+
 import ./channel { amplifier_reached, hundredths_lost, is_in_service, is_served, path_of }
 import ./payload { Payload, Refusal, Side, Switch }
 import ./plan { Plan }
+import ./ring { Position }
 
 pub spec fn can_go_home(payload: Payload, channel: Size) -> Bool {
   payload.drives.get(channel) is some(:on)
@@ -29,11 +32,40 @@ spec fn can_straighten(payload: Payload, switch: Switch, stopped: Size?) -> Bool
     })
 }
 
-// The channel ends in service on its own amplifier, at 0.25 dB.
+// The channel ends in service on its own amplifier, at 0.25 dB, and it costs nobody else anything.
 pub spec fn is_homecoming(plan: Plan, channel: Size) -> Bool {
   is_served(plan.end(), channel)
     and amplifier_reached(plan.end(), channel) == channel
     and hundredths_lost(plan.end(), channel) == 25
+    and mutes_only_once_warm(plan, channel)
+    and plan.warms_before_it_cuts()
+    and plan.end().drives == plan.start().drives
+    and every state in plan.states { leaves_the_rest(plan.start(), state, channel) }
+}
+
+// Only this channel is muted, and only once its own amplifier is warm.
+spec fn mutes_only_once_warm(plan: Plan, channel: Size) -> Bool {
+  every at, step in plan.steps {
+    if step is :mute(muted) {
+      muted == channel and plan.states[at].amplifiers.get(channel) is some(own) and own.is_warm()
+    }
+  }
+}
+
+// No other customer has lost service, no other station's switch has turned, and no amplifier has
+// gone cold.
+spec fn leaves_the_rest(was: Payload, now: Payload, channel: Size) -> Bool {
+  (every other: Size {
+    if other != channel and is_served(was, other) { is_served(now, other) }
+  })
+    and (every switch: Switch {
+      switch.station == channel or now.position_of(switch) == was.position_of(switch)
+    })
+    and every station, amplifier in was.amplifiers {
+      if amplifier.is_warm() {
+        now.amplifiers.get(station) is some(:standby | :transmitting)
+      }
+    }
 }
 
 // It stops only the channel's own signal and the amplifier that it reaches. So if a switch that has
@@ -59,10 +91,15 @@ pub fn plan_home(payload: Payload, channel: Size) -> Plan fails Refusal {
     plan.add(:standby(reached))
   }
 
+  prove every state in plan.states { disturbs_only_its_own(payload, state, channel) }
   straighten(edit plan, Switch { side: :input, station: channel })
   straighten(edit plan, Switch { side: :output, station: channel })
+  prove every state in plan.states { disturbs_only_its_own(payload, state, channel) }
   if plan.end().amplifiers[channel] is :standby { plan.add(:transmit(channel)) }
   plan.add(:unmute(channel))
+  prove can_go_home(payload, channel)
+  prove every state in plan.states { disturbs_only_its_own(payload, state, channel) }
+  proof the_rest_are_left(plan, channel)
   plan
 }
 

@@ -63,7 +63,7 @@ pub spec fn hops_from(ring: [Position], station: Int, entry: Port) -> [Hop] {
 pub fn trace(ring: [Position], start: Size, port: Port) -> List<Hop> {
   require start < ring.size, port is :outer | :amplifier
   claim result == hops_from(ring, start, port)
-  claim result.size > 0
+  claim result.size > 0 and result[0].station == start
   claim every hop in result { hop.station < ring.size }
 
   // No setting of the switches traps a signal in the ring.

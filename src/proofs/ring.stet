@@ -149,3 +149,39 @@ pub proof fn way_out_is_a_leg(ring: [Position], amplifier: Int, end: Int) {
     hops[hops.size - 1 - link].station == along(ring.size, end, ring[amplifier], link)
   }
 }
+
+// Two legs that end at one switch go the same way, so the shorter would start at a straight switch
+// of the longer.
+proof fn legs_end_apart(ring: [Position], one: Int, links: Int, other: Int, more: Int) {
+  require 0 <= one < ring.size, 0 <= other < ring.size, one != other, links <= more
+  require has_leg(ring, one, ring[one], links), has_leg(ring, other, ring[other], more)
+  claim along(ring.size, one, ring[one], links) != along(ring.size, other, ring[other], more)
+
+  prove ring.get(along(ring.size, one, ring[one], links)) == ring[one]
+  prove ring.get(along(ring.size, other, ring[other], more)) == ring[other]
+
+  if 0 < links < more {
+    prove ring.get(along(ring.size, other, ring[other], more - links)) == Position.straight
+  }
+}
+
+// So signals from two outer ports never reach the same amplifier.
+pub proof fn ways_in_end_apart(ring: [Position], one: Int, other: Int) {
+  spec ones = hops_from(ring, one, :outer)
+  spec others = hops_from(ring, other, :outer)
+
+  require 0 <= one < ring.size <= 1 << 48, 0 <= other < ring.size, one != other
+  require ones.last()?.exit is some(:amplifier), others.last()?.exit is some(:amplifier)
+
+  claim ones.last()?.station != others.last()?.station
+
+  way_in_is_a_leg(ring, one)
+  way_in_is_a_leg(ring, other)
+  leg_leads_in(ring, one, ring[one], ones.size - 1)
+  leg_leads_in(ring, other, ring[other], others.size - 1)
+  if ones.size <= others.size {
+    legs_end_apart(ring, one, ones.size - 1, other, others.size - 1)
+  } else {
+    legs_end_apart(ring, other, others.size - 1, one, ones.size - 1)
+  }
+}
