@@ -60,10 +60,6 @@ pub fn preview_lines(layout: Layout, order: Order, plan: Plan, warmup: Warmup) -
   interrupts = interrupted.map(channel => interrupt_line(layout, plan, channel, warmup))
   darks = left_dark.map(channel => dark_line(layout, plan, channel))
   steps = List.filled_by(times.size, at => step_line(times[at], plan.steps[at]))
-  prove every at, line in reroutes { is_about(line, "reroute", rerouted[at]) }
-  prove every at, line in interrupts { is_about(line, "interrupt", interrupted[at]) }
-  prove every at, line in darks { is_about(line, "dark", left_dark[at]) }
-  prove every line in steps { line.starts_with("s") }
   proof lines_name_their_channels(
     service, reroutes, interrupts, darks, steps, rerouted, interrupted, left_dark,
   )

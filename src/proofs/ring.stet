@@ -157,9 +157,6 @@ proof fn legs_end_apart(ring: [Position], one: Int, links: Int, other: Int, more
   require has_leg(ring, one, ring[one], links), has_leg(ring, other, ring[other], more)
   claim along(ring.size, one, ring[one], links) != along(ring.size, other, ring[other], more)
 
-  prove ring.get(along(ring.size, one, ring[one], links)) == ring[one]
-  prove ring.get(along(ring.size, other, ring[other], more)) == ring[other]
-
   if 0 < links < more {
     prove ring.get(along(ring.size, other, ring[other], more - links)) == Position.straight
   }
@@ -176,12 +173,12 @@ pub proof fn ways_in_end_apart(ring: [Position], one: Int, other: Int) {
   claim ones.last()?.station != others.last()?.station
 
   way_in_is_a_leg(ring, one)
-  way_in_is_a_leg(ring, other)
+  way_in_is_a_leg(ring, other)  // Each signal follows a leg.
   leg_leads_in(ring, one, ring[one], ones.size - 1)
   leg_leads_in(ring, other, ring[other], others.size - 1)
   if ones.size <= others.size {
     legs_end_apart(ring, one, ones.size - 1, other, others.size - 1)
   } else {
-    legs_end_apart(ring, other, others.size - 1, one, ones.size - 1)
+    legs_end_apart(ring, other, others.size - 1, one, ones.size - 1)  // The shorter goes first.
   }
 }
