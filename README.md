@@ -180,6 +180,15 @@ the example above, after `repair A3`, send C3 home and then C5.
 - It interrupts no channel that it doesn't reroute, and none until its warmups are over. It ends
   with the same channels muted, and the same classes, as when it began.
 
+*A move home*
+- Unless a plan is running, one is armed exactly when none of the refusals in "Sending a channel
+  home" applies. None of its steps is refused.
+- When it ends, the channel is in service on its own amplifier, at 0.25 dB.
+- It mutes only that channel, and only once its own amplifier is warm. The same channels are muted
+  at its end as at its start.
+- No other customer loses service at any point, no other station's switch turns, and no warm
+  amplifier goes cold.
+
 **Where the proofs stop:**
 - They start from a request as `parse_message` reads it, and end at the text of the reply. Reading
   the words after its number, the socket and its limit of 256 bytes, the clock, the options and the
@@ -200,9 +209,11 @@ doesn't overflow. Working out a reply is proved to panic in no other way.
   of up to three failures. With mixed classes, and for `preempt`, it's every setting on up to 4
   stations, and every combination of paths on up to 10 and on the default ring.
 - A recovery cuts each working channel at most once.
+- That `home` takes just the steps listed, in that order. They're compared with a plain model on
+  random rings of up to 16 stations, and so is its reason for a refusal.
 - The rest of the replies' text: the telemetry and `classes`, a preview's `service` line, the rest
   of its `reroute` and `step` lines, the order of its `dark` lines, a ticket's progress, and which
-  reason an error gives. Two tests execute previews on random rings, and check each outage and the
+  reason an error gives. Three tests execute previews on random rings, and check each outage and the
   plan's progress by polling `status`.
 - A ticket from before a restart is refused. That's by chance: each plan that has been armed since
   has about one chance in 800,000 of having its number.
