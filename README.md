@@ -129,7 +129,8 @@ It's refused with the first of these that applies: `busy`, `no-such-unit`, `chan
 `amplifier-failed` (its own has), and `already-so` (it's in service, with both of its own switches
 straight). After those, it gets `switch-jammed` or `switch-powered` if a switch that has to turn is
 jammed, or carries power that steps 2 and 3 don't stop. So undo a shuffle from the repaired end: in
-the example above, after `repair A3`, send C3 home and then C5.
+the example above, after `repair A3`, send C3 home and then C5. If channels block each other,
+clear the switch by hand first: mute the other channel, and stop its amplifier if it's transmitting.
 
 ## How sure it is
 
@@ -147,8 +148,8 @@ the example above, after `repair A3`, send C3 home and then C5.
   there. Any other condition that it's given is the first that applies.
 
 *A reply*
-- Of the datagrams that the socket passes on, just those that are text and begin with a number get a
-  reply. It repeats that number.
+- A datagram that the socket passes on gets a reply exactly when it's text and its first word is a
+  number. The reply repeats that number.
 
 *A preview*
 - The reply to `arm` has a `reroute` line for just the channels whose paths change at any point of
@@ -157,8 +158,12 @@ the example above, after `repair A3`, send C3 home and then C5.
 - A recovery's has a `dark` line for just the unmuted channels that are out of service when the plan
   ends, with each one's customer and class. No other preview has one.
 - An outage is the total time of the steps during which the channel is out, or `indefinitely` if the
-  plan leaves it out. Each step takes the time given above, and takes effect when it's due.
-- The ticket in that reply stands for that plan and no other, until the server restarts. Executing
+  plan leaves it out.
+- Each step takes the time given above, and takes effect when it's due. `warm` steps that are listed
+  together share one warmup.
+
+*A ticket*
+- A ticket stands for the plan that was previewed and no other, until the server restarts. Executing
   it starts that plan, at most once, and nothing else starts one.
 - A plan stays armed until it's canceled or some plan starts. Once it runs, only a `cancel` of its
   own ticket stops it.
@@ -167,16 +172,17 @@ the example above, after `repair A3`, send C3 home and then C5.
 - A plan can be canceled until one of its steps has taken effect, and not after.
 
 *A recovery, by `recover` or `preempt`*
-- Unless a plan is running, one is armed exactly when some setting of the switches would bring back
-  a channel that was asked for, and keep all the working ones that it may not give up. None of its
-  steps is refused.
-- It gives up a working channel only under `preempt`, only if that channel is preemptible, and only
-  if no such setting gives up fewer and brings back as many of those that were asked for.
-- Any such setting that brings back a channel that was asked for and left dark would cost another
-  that was brought back, of the same class or a higher one.
-- No such setting does better by points 1 to 3 of "How a recovery chooses", or by their version for
-  `preempt`. That's among all settings that leave jammed switches where they are, and use no failed
-  amplifier.
+
+Here a *choice* is any setting of the switches that turns no jammed one, uses no failed amplifier,
+and keeps every working channel that the order may not give up.
+- Unless a plan is running, a recovery is armed exactly when some choice brings back a channel that
+  was asked for. None of its steps is refused.
+- No choice does better by points 1 to 3 of "How a recovery chooses", or by their version for
+  `preempt`.
+- It gives up a working channel only under `preempt`, and only a preemptible one. Any choice that
+  gives up fewer would bring back fewer of those that were asked for.
+- Nobody is passed over for a lower class. If a channel that was asked for stays dark, any choice
+  that brings it back would leave another dark in its place, of the same class or a higher one.
 - It interrupts no channel that it doesn't reroute, and none until its warmups are over. It ends
   with the same channels muted, and the same classes, as when it began.
 
@@ -195,8 +201,11 @@ the example above, after `repair A3`, send C3 home and then C5.
   payload's first state are only tested.
 - The wiring is taken as given: the table of a switch's positions, and the links between stations.
   Tests compare it with a model that's written separately.
-- They cover which channel a preview's line names, and which duration it prints. Writing a duration
-  in tenths of a second is only tested.
+- They cover which channel a `reroute`, `interrupt` or `dark` line names, and which duration a line
+  prints. Writing a duration in tenths of a second is only tested.
+- They say that a previewed outage is right, and not that it's as short as it could be.
+- They cover one `home` at a time, and don't say that every channel can get home. Channels can block
+  each other, so that each gets `switch-powered`. REVIEWS.md has an example.
 - They say nothing about running out of memory or time, and assume that writing a preview ends.
 
 **Checked at run time:** that each channel has a customer's name, and that the count of tickets
