@@ -40,3 +40,45 @@ All of it was on the built server, over UDP.
 - 300 races of repeated `execute`s and a `cancel`, from different senders. A late `execute`, before and
   after its ticket is forgotten, a `cancel` on each side of a warmup's end, and an old ticket on a new
   server.
+
+## 2027-01-09, at 440dbff
+**No bug found.** This review looked where the one above didn't: at when each customer comes back,
+at `trace`, and at the server under load. Two more gaps are for the owner to decide.
+
+### For the owner
+1. **A protected customer can stay dark for a whole warmup that only a preemptible one needs.** With
+   `--protected C5 --preemptible C10`, do `warm A6`, `fail A5`, `fail A10` and `recover`. Ember's
+   spare is warm and its move disturbs nobody, but the plan warms A11 for Indigo first. Ember came
+   back after 182.3 s, where `preempt` and `recover C5` preview 2.3 s.
+   - The moves ignore classes too. With `--protected C4 --preemptible C12`, do `fail A12`, `fail A8`
+     and `fail A4`. `recover` brings back the standard C8, then the preemptible C12, and the
+     protected C4 last, 6 s after C8.
+
+   It isn't listed as a bug, since classes are only promised to decide who comes back, the preview's
+   steps give the true times, and README.md doesn't promise the shortest outage. Doing `preempt`
+   and then `recover` avoids the wait, though that may give up a channel. Should a recovery bring
+   back a channel whose amplifier is ready before it waits for a warmup, and higher classes first?
+
+2. **`home` can take a muted customer's only path, with little warning.** With no options, do
+   `fail A3` and `recover`. `arm home C5` gets `switch-powered`, so clear the switch by hand, with
+   `mute C3` and `standby A5`. Then do `home C5` and `unmute C3`. Cobalt stays out, at
+   `A6 2.35dB amplifier-idle`, and `recover` has to interrupt Ember again to undo the `home`. The only
+   warning is `reroute C3 Cobalt A5 1.65dB muted -> A6 2.35dB muted`. NOTES.md allows it, and you
+   accepted the same of a recovery. Should a preview say when a muted channel will be left with no
+   usable path?
+
+### What I tried
+All of it was on the built server, over UDP.
+- About 4,000 random rehearsals on 2 to 24 stations, with classes, and some with jams and manual moves.
+  After each plan, every channel's `trace` and `classes` matched a separate Python model. The traces
+  had all five kinds of ending.
+- In their 11,000 recoveries, no working channel that was kept was out for more than 1.8 s, and no
+  lost one was brought back and then cut again.
+- The search with every channel lost, on each size from 2 to 24, and on 32, 63 and 64. The slowest
+  took 0.07 s.
+- 704 plans armed at once on 64 stations, of which executing one disarmed the rest. 200,000 rounds of
+  `arm` and `cancel`, with memory steady at 2.5 MB.
+- Bursts of 30 requests, which were answered in order, and 3,000 senders that left before their reply.
+- Pausing the process across a warmup's end, and killing it halfway through a shuffle and starting it
+  again on the same port. Warmups from 1 µs to 292 years, the default 180 s in real time, and
+  README.md's example as it's written.
