@@ -424,6 +424,18 @@ test "a shuffle is undone from the repaired end, and never through a jammed swit
   })
 }
 
+test "a customer whose spare is warm doesn't wait for another's warmup" {
+  with_options(["--protected", "C5", "--preemptible", "C10"], () => {
+    for order in ["warm A6", "fail A5", "fail A10"] { command(order) }
+    expect preview_of("recover").has("step 2.3s unmute C5")
+    ticket = ticket_in(send("1 arm recover"))
+    _ = send("2 execute {ticket}")
+    wait(2.3s)
+    expect send("3 status").contains("\nC5 Ember A6 0.95dB in-service\n")
+    expect send("4 cancel {ticket}") == "error 4 too-late\n"
+  })
+}
+
 test "an amplifier takes the warmup that the option gives" {
   with_options(["--warmup", "7.5s"], () => {
     ticket = ticket_in(send("1 arm warm A6"))
