@@ -103,6 +103,12 @@ pub spec fn is_on_path(payload: Payload, channel: Int, switch: Switch) -> Bool {
   }
 }
 
+pub spec fn carries_service(payload: Payload, switch: Switch) -> Bool {
+  any channel: Size {
+    is_served(payload, channel) and is_on_path(payload, channel, switch)
+  }
+}
+
 pub spec fn keeps_path(was: Payload, now: Payload, channel: Int) -> Bool {
   hops_from(now.input, channel, :outer) == hops_from(was.input, channel, :outer)
     and if amplifier_reached(was, channel) is some(at) {

@@ -227,6 +227,26 @@ pub fn working_paths(payload: Payload) -> List<(Int, ModelPath)> {
     .map(channel => (channel, model_path(payload.input, payload.output, channel)))
 }
 
+// The ready channels of a recovery that leads from `was` to `now`, in the order of their return.
+pub fn model_ready(was: Payload, now: Payload, asked_for: [Int]) -> List<Int> {
+  working = working_paths(was)
+  ready = asked_for.filter(channel => {
+    path = model_path(now.input, now.output, channel)
+    inputs = path.input.stations.filter(at => was.input[at] != now.input[at])
+    outputs = path.output.stations.filter(at => was.output[at] != now.output[at])
+    model_serves(now, channel)
+      and was.amplifiers[path.input.end()] is :standby | :transmitting
+      and not working.any(((_, other)) => {
+        inputs.any(at => other.input.stations.has(at))
+          or outputs.any(at => other.output.stations.has(at))
+      })
+  })
+
+  [Class.protected, Class.standard, Class.preemptible].flat_map(class => {
+    ready.filter(channel => was.classes[channel] == class).sorted()
+  })
+}
+
 fn may_give_up(payload: Payload, channel: Int, may_preempt: Bool) -> Bool {
   may_preempt and payload.classes[channel] is :preemptible
 }

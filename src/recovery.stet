@@ -1,9 +1,11 @@
 // Plans a recovery: which channels to bring back, by which routes, and in what order.
 part proofs/recovery
 
-import ./channel { channels_of, is_in_service, is_served, keeps_path }
+import ./channel {
+  amplifier_reached, carries_service, channels_of, is_in_service, is_on_path, is_served, keeps_path,
+}
 import ./harm { harm_of, is_alternative, keeps_service, must_keep }
-import ./payload { Class, Payload, Refusal }
+import ./payload { Class, Payload, Refusal, Switch }
 import ./plan { Plan }
 import ./route { Route, are_set, route_decides_path }
 import ./search { best_routes, harm_left_by, has_route, stays }
@@ -102,12 +104,38 @@ pub spec fn passes_over_no_higher_class(was: Payload, now: Payload, goal: Goal) 
   }
 }
 
+// The channel was asked for, and comes back on an amplifier that was warm already. No switch that
+// turns for it was on a working channel's path.
+pub spec fn is_ready(was: Payload, now: Payload, goal: Goal, channel: Size) -> Bool {
+  is_lost(was, goal, channel)
+    and is_served(now, channel)
+    and amplifier_reached(now, channel) is some(amplifier)
+    and was.amplifiers.get(amplifier) is some(:standby | :transmitting)
+    and every switch: Switch {
+      if is_on_path(now, channel, switch) and now.position_of(switch) != was.position_of(switch) {
+        not carries_service(was, switch)
+      }
+    }
+}
+
+// Every ready channel is in service during every warmup.
+pub spec fn keeps_no_ready_channel_waiting(plan: Plan, goal: Goal) -> Bool {
+  every at, step in plan.steps {
+    if step is :warm(_) {
+      every channel: Size {
+        if is_ready(plan.start(), plan.end(), goal, channel) { is_served(plan.states[at], channel) }
+      }
+    }
+  }
+}
+
 // A recovery never costs a customer a channel that it must keep, or cuts one that it doesn't move.
 // It leaves the same channels muted and in the same classes, and it's the best there is.
 pub spec fn is_recovery(plan: Plan, goal: Goal) -> Bool {
   keeps_service(plan.start(), plan.end(), goal.may_preempt)
     and plan.cuts_only_whom_it_moves()
     and plan.warms_before_it_cuts()
+    and keeps_no_ready_channel_waiting(plan, goal)
     and plan.end().drives == plan.start().drives
     and plan.end().classes == plan.start().classes
     and restores_some(plan.start(), plan.end(), goal)

@@ -5,7 +5,7 @@ import ./home { plan_home }
 import ./layout { Layout, default_layout }
 import ./mishaps { draw_classes, fail_one, meddle, random_payload }
 import ./model {
-  Score, best_score, best_score_by_paths, in_class, is_harmful, model_home, model_path,
+  Score, best_score, best_score_by_paths, in_class, is_harmful, model_home, model_path, model_ready,
   model_serves, working_paths,
 }
 import ./order { Order }
@@ -56,7 +56,9 @@ fn check_plan(plan: Plan, order: Order) {
     served.dedup()
     expect moved.has(channel)
     for at, step in plan.steps {
-      if step is :warm(_) { expect model_serves(plan.states[at + 1], channel) }
+      if step is :warm(_) {
+        expect plan.states[..at + 2].all(it => model_serves(it, channel))
+      }
     }
 
     may_preempt = order is :recover(goal) and goal.may_preempt
@@ -71,11 +73,29 @@ fn check_plan(plan: Plan, order: Order) {
   expect plan.end().drives == start.drives and plan.end().classes == start.classes
 }
 
+// The ready channels come back one by one, before any warmup and before anyone else's service
+// changes, and they stay back.
+fn check_ready_channels(plan: Plan, asked_for: [Int]) {
+  ready = model_ready(plan.start(), plan.end(), asked_for)
+  var back = 0
+  for at, step in plan.steps {
+    (was, now) = (plan.states[at], plan.states[at + 1])
+    changed = stations_where(was, it => model_serves(was, it) != model_serves(now, it))
+    if back == ready.size {
+      expect not changed.any(channel => ready.has(channel))
+    } else {
+      expect step is not :warm(_) and (changed.is_empty() or changed == [ready[back]])
+      back += changed.size
+    }
+  }
+}
+
 // Recovers if it can, and returns how well that went.
 fn recover(edit payload: Payload, only: Size?, lost: [Int], may_preempt: Bool = false) -> Score {
   goal = Goal { only, may_preempt }
   plan = plan_recovery(payload, goal) catch _ { Plan(payload) }
   check_plan(plan, :recover(goal))
+  check_ready_channels(plan, lost)
   payload = plan.end()
   served = working_paths(payload)
     .filter(((channel, _)) => { lost.has(channel) or model_serves(plan.start(), channel) })
@@ -288,6 +308,33 @@ test "on a ring of any size, a recovery is safe, matches its preview and leaves 
     lost = lost_in(payload, none)
     expect recover(edit payload, none, lost).still_lost() == lost.size
   }
+}
+
+test "with some spares warm and some cold, the ready channels come back first" {
+  set_time_limit(120s)
+  var rng = random.new(11), warmups = 0, shuffles = 0, reorderings = 0, preemptions = 0
+  for round in 0..800 {
+    var payload = random_payload(edit rng, 4 + round % 17)
+    draw_classes(edit rng, edit payload)
+    for _ in 0..rng.below(payload.size()) { meddle(edit rng, edit payload) }
+    for station in 0..payload.size() {
+      if rng.below(2) == 0 and payload.after(:warm(station)) is some(next) { payload = next }
+    }
+
+    for _ in 0..=payload.size() / 2 { fail_one(edit rng, edit payload) }
+    may_preempt = round % 2 == 0
+    lost = if may_preempt { protected_lost_in(payload, none) } else { lost_in(payload, none) }
+    was = copy payload
+    score = recover(edit payload, none, lost, may_preempt)
+    ready = model_ready(was, payload, lost)
+    if ready.is_empty() { continue }
+    if score.cold_amplifiers > 0 { warmups += 1 }
+    if score.disturbed > 0 { shuffles += 1 }
+    if score.given_up > 0 { preemptions += 1 }
+    if not ready.is_sorted() { reorderings += 1 }
+  }
+
+  expect warmups >= 100 and shuffles >= 20 and reorderings >= 30 and preemptions >= 10
 }
 
 // Sends a channel home if it can, and returns what came of that.
