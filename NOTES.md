@@ -24,9 +24,11 @@
 10. A recovery's `dark` lines name exactly the unmuted channels that the plan leaves out of service.
 11. When a `home` plan ends, the channel is in service on its own amplifier, at 0.25 dB.
 12. `home` mutes only the channel that I named, and not until the warmup is over.
+13. A ready channel never waits for a warmup, and no working channel is cut until the warmups are
+    over.
 
 ## Other rules
-"A recovery" is either `recover` or `preempt`.
+"A recovery" is either `recover` or `preempt`. README.md says which channels are ready.
 
 - The server listens on this machine only, and limits no sender's rate.
 - A transmitting amplifier counts as power in the output ring even if nothing drives it. An unmuted
@@ -38,6 +40,9 @@
 - One channel of a higher class outweighs any number of a lower one.
 - A channel that's given up isn't cut until the plan's warmups are over. After that it may be
   cut first, to keep the others' outages short. It ends unmuted, so it counts as lost.
+- Whether a channel is ready goes by the payload before the plan starts. A channel that will be given
+  up still counts as working.
+- A lost channel that's muted so that a ready one's switch can turn shows `muted` during the warmup.
 - A recovery never unmutes a channel that an operator muted, but it may reroute it or take its
   amplifier, whatever its class. It may also use an amplifier that an operator switched off.
 - `--protected` and `--preemptible` may each be given more than once, and all their entries count.
@@ -53,7 +58,8 @@
 - `home` may change the path of another channel that's muted or lost, which gets a `reroute` line.
 - A jammed switch still passes signals in the position that it has.
 - Nothing can be armed while a plan runs, not even a fault. To rehearse a spare that fails during
-  its warmup, cancel the plan first, which leaves the spare off.
+  its warmup, cancel the plan first, which leaves the spare off. That's too late if the plan began
+  with a ready channel.
 - Tickets are consecutive. A ticket doesn't expire, and belongs to nobody. Operators who arm the
   same order share a ticket, and any of them can execute or cancel it.
 - A reply's times are rounded up to a tenth of a second.

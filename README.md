@@ -78,7 +78,7 @@ again.
 | `trace C3` | A channel's path, port by port, and its margin |
 | `arm ORDER` | `armed TICKET` and a preview. Nothing changes yet |
 | `execute TICKET` | `running`, `done` or `canceled`. It starts the plan, and disarms all others |
-| `cancel TICKET` | `canceled`, if none of the plan's steps has taken effect, as during its warmup |
+| `cancel TICKET` | `canceled`, if none of the plan's steps has taken effect, as during an opening warmup |
 
 | Order | Does |
 |-|-|
@@ -114,6 +114,14 @@ The reasons for an error are `bad-request`, `no-such-unit`, `already-so`, `switc
 fewest preemptible ones, and then goes by points 2 to 4 for the channels that it keeps. A channel
 that's given up is previewed as interrupted `indefinitely`. It ends unmuted, so a later `recover`
 brings it back when it can.
+
+A channel is *ready* if it was asked for, it comes back on an amplifier that's warm already, and no
+switch that has to turn for it is on a working channel's path. Either order goes in three stages:
+1. The ready channels come back: protected, then standard, then preemptible, and the lowest number
+   first within a class.
+2. Any cold amplifiers warm up, together. If a channel was ready, it's now too late to `cancel`.
+3. The other channels move, one at a time, starting with the move that interrupts the fewest others.
+   Classes don't decide that order.
 
 ## Sending a channel home
 
@@ -185,6 +193,7 @@ and keeps every working channel that the order may not give up.
   that brings it back would leave another dark in its place, of the same class or a higher one.
 - It interrupts no channel that it doesn't reroute, and none until its warmups are over. It ends
   with the same channels muted, and the same classes, as when it began.
+- Every ready channel is in service before a warmup starts.
 
 *A move home*
 - Unless a plan is running, one is armed exactly when none of the refusals in "Sending a channel
@@ -217,6 +226,8 @@ doesn't overflow. Working out a reply is proved to panic in no other way.
   paths on up to 16, with jammed and unalike switches. On the default ring that includes every set
   of up to three failures. With mixed classes, and for `preempt`, it's every setting on up to 4
   stations, and every combination of paths on up to 10 and on the default ring.
+- Ready channels come back before any other, by class and then by number, and stay back. A plain
+  model works out which they are, for each random recovery.
 - A recovery cuts each working channel at most once.
 - That `home` takes just the steps listed, in that order. They're compared with a plain model on
   random rings of up to 16 stations, and so is its reason for a refusal.

@@ -170,6 +170,16 @@ pub fn is_in_service(payload: Payload, station: Size) -> Bool {
   payload.has_channel(station) and condition_of(payload, station) is :in_service
 }
 
+// Whether the switch is on a working channel's path.
+pub fn is_in_use(payload: Payload, switch: Switch) -> Bool {
+  claim result == carries_service(payload, switch)
+  claim never panics
+
+  channels_of(payload).any(channel => {
+    is_in_service(payload, channel) and path_of(payload, channel).passes(switch)
+  })
+}
+
 pub fn channels_of(payload: Payload) -> List<Size> {
   claim every station in 0..payload.size() { result.has(station) == payload.has_channel(station) }
   claim every channel in result { payload.has_channel(channel) }

@@ -9,7 +9,7 @@ import ./payload { Class, Payload, Refusal, Switch }
 import ./plan { Plan }
 import ./route { Route, are_set, route_decides_path }
 import ./search { best_routes, harm_left_by, has_route, stays }
-import ./sequence { sequence }
+import ./sequence { are_ready_routes_finished, is_ready_route, sequence }
 
 // `recover` asks for every lost channel, or `only` one. `preempt` asks for just the protected ones,
 // and may give up preemptible channels for them.
@@ -120,6 +120,7 @@ pub spec fn is_ready(was: Payload, now: Payload, goal: Goal, channel: Size) -> B
 
 // Every ready channel is in service during every warmup.
 pub spec fn keeps_no_ready_channel_waiting(plan: Plan, goal: Goal) -> Bool {
+  opaque
   every at, step in plan.steps {
     if step is :warm(_) {
       every channel: Size {
@@ -188,6 +189,8 @@ pub fn plan_recovery(payload: Payload, goal: Goal) -> Plan {
   prove is_alternative(payload, plan.end(), goal.may_preempt)
     and restores_some(payload, plan.end(), goal)
   proof routes_bound_the_harm(payload, plan.end(), channels, routes)
+  proof all_who_are_served_have_routes(payload, plan.end(), channels, routes)
+  proof no_ready_channel_waits(plan, goal, routes)
   proof nobody_is_given_up_needlessly(payload, plan.end(), goal)
   proof no_higher_class_is_passed_over(payload, plan.end(), goal)
   plan

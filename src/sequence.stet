@@ -2,7 +2,8 @@
 part proofs/sequence
 
 import ./channel {
-  SignalPath, amplifier_reached, is_in_service, is_on_path, is_served, keeps_path, path_of,
+  SignalPath, amplifier_reached, carries_service, is_in_service, is_in_use, is_on_path, is_served,
+  keeps_path, path_of,
 }
 import ./payload { Payload, Step, Switch, does_just }
 import ./plan { Plan }
@@ -16,7 +17,10 @@ type Moves { plan: Plan, routes: List<Route> }
   claim every state in @plan.states { heads_for(@routes, @plan.start(), state) }
   claim every state in @plan.states { powers_bystanders(@routes, @plan.start(), state) }
   claim every at, step in @plan.steps {
-    if step is :warm(_) { has_only_warmed(@plan, at + 1) }
+    if step is :warm(_) {
+      has_cut_nobody(@plan, at + 1)
+        and are_ready_routes_finished(@routes, @plan.start(), @plan.states[at])
+    }
   }
   claim unmutes_none(@plan.start(), @plan.end())
   claim every method {
@@ -34,8 +38,29 @@ pub spec fn is_finished(route: Route, payload: Payload) -> Bool {
   are_set(route.settings, payload) and is_served(payload, route.channel)
 }
 
-// Warms every amplifier before anyone is interrupted, and then moves one channel at a time. A chain
-// of channels moves from the spare's end, so that each finds its new amplifier free.
+// The route would bring back a lost channel with no warmup, and without cutting a working one.
+pub spec fn is_ready_route(route: Route, start: Payload) -> Bool {
+  not is_served(start, route.channel)
+    and start.amplifiers.get(route.amplifier) is some(:standby | :transmitting)
+    and turns_clear_of_service(route, start)
+}
+
+spec fn turns_clear_of_service(route: Route, start: Payload) -> Bool {
+  every setting in route.settings {
+    start.position_of(setting.switch) == setting.position
+      or not carries_service(start, setting.switch)
+  }
+}
+
+pub spec fn are_ready_routes_finished(routes: [Route], start: Payload, now: Payload) -> Bool {
+  every route in routes {
+    if is_ready_route(route, start) { is_finished(route, now) }
+  }
+}
+
+// Brings back the ready channels, warms every amplifier before anyone is interrupted, and then
+// moves the rest, one at a time. A chain of channels moves from the spare's end, so that each finds
+// its new amplifier free.
 pub fn sequence(start: Payload, routes: [Route]) -> Plan {
   proved require can_be_set(routes, start)
   claim result.start() == start
@@ -51,6 +76,10 @@ pub fn sequence(start: Payload, routes: [Route]) -> Plan {
   // Nor is any other that keeps its path.
   claim result.cuts_only_whom_it_moves()
   claim result.warms_before_it_cuts()
+  claim every at, step in result.steps {
+    if step is :warm(_) { are_ready_routes_finished(routes, start, result.states[at]) }
+  }
+
   claim result.has_no_detours()
   claim start.has_rival(result.end())
 
@@ -64,6 +93,7 @@ pub fn sequence(start: Payload, routes: [Route]) -> Plan {
 
   proof heads_for_itself(routes, start)
   var moves = Moves { plan: Plan(start), routes }
+  moves.move_ready_channels()
   moves.warm_amplifiers()
   moves.move_channels()
   spec moved = moves.plan.end()
@@ -83,19 +113,52 @@ pub fn sequence(start: Payload, routes: [Route]) -> Plan {
   moves.plan
 }
 
-fn Moves.warm_amplifiers(edit self) {
+// The highest class goes first, and the lowest number within a class.
+fn Moves.move_ready_channels(edit self) {
   proved require @plan.steps.is_empty()
+  claim @may_warm()
+  claim never panics
+
+  start = copy @plan.start()
+  ready = ready_routes(@routes, start)
+    .sorted_by(route => (Int(start.classes[route.channel]), route.channel))
+  for at, route in ready {
+    invariant @continues(old self) and @spares_the_working()
+    invariant every done in ready[..at] { is_finished(done, @plan.end()) }
+
+    spec before = @plan.end()
+    @move_channel(route)
+    proof finished_routes_stay(@routes, before, @plan.end())
+    proof heads_on(@routes, old @plan.end(), before, @plan.end())
+  }
+}
+
+fn ready_routes(routes: [Route], start: Payload) -> List<Route> {
+  proved require every route in routes { route.is_open(start) }
+  claim every route in result { routes.has(route) and is_ready_route(route, start) }
+  claim every route in routes { result.has(route) or not is_ready_route(route, start) }
+  claim never panics
+
+  routes.filter(route => {
+    not is_in_service(start, route.channel)
+      and start.amplifiers[route.amplifier] is :standby | :transmitting
+      and turns_for(start, route).all(turn => not is_in_use(start, turn.switch))
+  })
+}
+
+fn Moves.warm_amplifiers(edit self) {
+  proved require @may_warm()
   claim are_warm(@routes, @plan.end())
   claim never panics
 
   for at in 0..@routes.size {
-    // The routes so far have warm amplifiers, and nothing else has changed.
-    invariant are_warm(@routes[..at], @plan.end()) and has_only_warmed(@plan, @plan.steps.size)
+    invariant are_warm(@routes[..at], @plan.end()) and @may_warm()
 
     amplifier = @routes[at].amplifier
     spec before = @plan.end()
     prove before.amplifiers[amplifier] is not :failed
     if @plan.end().amplifiers[amplifier] is :off { @take_step(:warm(amplifier)) }
+    proof finished_routes_stay(@routes, before, @plan.end())
   }
 }
 
@@ -163,8 +226,12 @@ fn next_to_move(payload: Payload, waiting: [Route]) -> Size? {
 
 // Routes agree on the switches that they share, so no later move disturbs this channel again.
 fn Moves.move_channel(edit self, route: Route) {
-  proved require @routes.has(route) and are_warm(@routes, @plan.end())
+  proved require @routes.has(route) and are_warm([route], @plan.end())
   claim is_finished(route, @plan.end())
+  claim if (old self).spares_the_working() and turns_clear_of_service(route, @plan.start()) {
+    @spares_the_working()
+  }
+
   claim never panics
 
   @set_switches(route)
@@ -181,6 +248,10 @@ fn Moves.move_channel(edit self, route: Route) {
 fn Moves.set_switches(edit self, route: Route) {
   proved require @routes.has(route)
   claim are_set(route.settings, @plan.end())
+  claim if (old self).spares_the_working() and turns_clear_of_service(route, @plan.start()) {
+    @spares_the_working()
+  }
+
   claim never panics
 
   // The switches that no customer is using turn first, which keeps the outage short.
@@ -201,7 +272,12 @@ fn Moves.set_switches(edit self, route: Route) {
       (@plan.end().position_of(other.switch) == other.position) == (i < at)
     }
 
+    invariant if (old self).spares_the_working() and turns_clear_of_service(route, @plan.start()) {
+      @spares_the_working()
+    }
+
     spec before = @plan.end()
+    proof wanted_settings_stay(@routes, @plan.start(), before)
     @make(turn)
     proof heads_on(@routes, old @plan.end(), before, @plan.end())
   }
@@ -219,6 +295,10 @@ fn Moves.make(edit self, turn: Setting) {
       } else {
         (old @plan.end()).position_of(switch)
       }
+  }
+
+  claim if (old self).spares_the_working() and not carries_service(@plan.start(), turn.switch) {
+    @spares_the_working()
   }
 
   claim never panics
@@ -275,9 +355,17 @@ fn Moves.cut_power(edit self, switch: Switch) {
   proved require is_clear_of_bystanders(@routes, @plan.start(), switch)
   claim not @plan.end().carries_power(switch)
   claim @plan.end().input == old @plan.end().input and @plan.end().output == old @plan.end().output
+  claim if (old self).spares_the_working() and not carries_service(@plan.start(), switch) {
+    @spares_the_working()
+  }
+
   claim never panics
 
   for source in 0..@plan.end().size() {
+    invariant if (old self).spares_the_working() and not carries_service(@plan.start(), switch) {
+      @spares_the_working()
+    }
+
     invariant @plan.end().input == old @plan.end().input
       and @plan.end().output == old @plan.end().output
     invariant every earlier in 0..source { not @plan.end().sends_power(earlier, switch) }
@@ -293,6 +381,7 @@ fn Moves.cut_power(edit self, switch: Switch) {
       }
 
       proof source_is_no_bystander(@routes, @plan.start(), before, source, switch)
+      proof working_channels_are_served(@plan.start(), before)
       @take_step(if switch.side is :input { :mute(source) } else { :standby(source) })
     }
 
@@ -304,8 +393,11 @@ fn Moves.take_step(edit self, step: Step) {
   proved require @plan.end().allows(step) and is_on_the_way(@routes, @plan.end(), step)
   proved require if step is :unmute(channel) { @plan.start().drives.get(channel) is some(:on) }
   proved require spares_bystanders(@routes, @plan.start(), step)
-  proved require if step is :warm(_) { has_only_warmed(@plan, @plan.steps.size) }
-  claim if step is :warm(_) { has_only_warmed(@plan, @plan.steps.size) }
+  proved require if step is :warm(_) { @may_warm() }
+  claim if (old self).spares_the_working() and cuts_nobody(@plan.start(), step) {
+    @spares_the_working()
+  }
+
   claim does_just(step, old @plan.end(), @plan.end())
   claim never panics
 

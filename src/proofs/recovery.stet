@@ -19,6 +19,49 @@ proof fn routes_bound_the_harm(was: Payload, now: Payload, channels: [Size], rou
   claim harm_of(was, now, channels).is_within(harm_left_by(routes, was, channels))
 }
 
+// Otherwise the state that the routes lead to would itself have beaten them.
+proof fn all_who_are_served_have_routes(
+  was: Payload,
+  now: Payload,
+  channels: [Size],
+  routes: [Route],
+) {
+  require every channel in channels { channel < was.size() }
+  require every route in routes { is_served(now, route.channel) }
+  require harm_left_by(routes, was, channels).is_at_most(harm_of(was, now, channels))
+  claim every channel in channels {
+    if is_served(now, channel) { has_route(routes, channel) }
+  }
+}
+
+proof fn no_ready_channel_waits(plan: Plan, goal: Goal, routes: [Route]) {
+  require every route in routes {
+    route.is_sound(plan.start().size()) and are_set(route.settings, plan.end())
+  }
+
+  require every channel: Size {
+    if is_lost(plan.start(), goal, channel) and is_served(plan.end(), channel) {
+      has_route(routes, channel)
+    }
+  }
+
+  require every at, step in plan.steps {
+    if step is :warm(_) {
+      are_ready_routes_finished(routes, plan.start(), plan.states[at])
+    }
+  }
+
+  claim keeps_no_ready_channel_waiting(plan, goal)
+
+  prove every route in routes {
+    if is_ready(plan.start(), plan.end(), goal, route.channel) {
+      is_ready_route(route, plan.start())
+    }
+  } by {
+    route_decides_path(route, plan.start(), plan.end())
+  }
+}
+
 // A rival that restored a channel would have beaten routes that restore none.
 proof fn nothing_can_be_restored(payload: Payload, goal: Goal, channels: [Size], routes: [Route]) {
   require every route in routes { is_served(payload, route.channel) }

@@ -204,26 +204,70 @@ proof fn only_the_moved_are_cut(routes: [Route], plan: Plan) {
   }
 }
 
-// The plan's first `count` steps have changed no switch, and cut no power.
-spec fn has_only_warmed(plan: Plan, count: Int) -> Bool {
-  every at, state in plan.states {
-    if at <= count { is_only_warmer(plan.start(), state) }
+// Every working channel still has its signal, its amplifier and its switches.
+spec fn leaves_the_working(start: Payload, now: Payload) -> Bool {
+  now.size() == start.size() and every channel: Size {
+    if is_served(start, channel) {
+      now.drives.get(channel) is some(:on)
+        and amplifier_reached(start, channel) is some(amplifier)
+        and now.amplifiers.get(amplifier) is some(:transmitting)
+        and every switch: Switch {
+          if is_on_path(start, channel, switch) {
+            now.position_of(switch) == start.position_of(switch)
+          }
+        }
+    }
   }
 }
 
-spec fn is_only_warmer(was: Payload, now: Payload) -> Bool {
-  now.drives == was.drives
-    and now.input == was.input
-    and now.output == was.output
-    and every station, amplifier in was.amplifiers {
-      if amplifier is :transmitting { now.amplifiers.get(station) is some(:transmitting) }
+// The plan's first `count` steps have left every working channel alone.
+spec fn has_cut_nobody(plan: Plan, count: Int) -> Bool {
+  every at, state in plan.states {
+    if at <= count { leaves_the_working(plan.start(), state) }
+  }
+}
+
+spec fn Moves.spares_the_working(self) -> Bool { has_cut_nobody(@plan, @plan.steps.size) }
+
+spec fn Moves.may_warm(self) -> Bool {
+  @spares_the_working() and are_ready_routes_finished(@routes, @plan.start(), @plan.end())
+}
+
+spec fn cuts_nobody(start: Payload, step: Step) -> Bool {
+  match step {
+    :mute(channel) => not is_served(start, channel)
+    :standby(station) => every channel: Size {
+      if is_served(start, channel) { amplifier_reached(start, channel) != station }
     }
+    :turn(switch, _) => not carries_service(start, switch)
+    else => step is :warm(_) | :transmit(_) | :unmute(_)
+  }
+}
+
+proof fn working_channels_are_served(start: Payload, now: Payload) {
+  claim every station: Size {
+    if leaves_the_working(start, now) and is_served(start, station) {
+      keeps_path(start, now, station) and is_served(now, station)
+    }
+  } by {
+    if now.size() == start.size() { channel.path_depends_on_its_switches(start, now, station) }
+  }
 }
 
 proof fn warming_cuts_nobody(plan: Plan) {
   require every at, step in plan.steps {
-    if step is :warm(_) { has_only_warmed(plan, at + 1) }
+    if step is :warm(_) { has_cut_nobody(plan, at + 1) }
   }
 
   claim plan.warms_before_it_cuts()
+
+  prove every state in plan.states {
+    every station: Size {
+      if leaves_the_working(plan.start(), state) and is_served(plan.start(), station) {
+        is_served(state, station)
+      }
+    }
+  } by {
+    working_channels_are_served(plan.start(), state)
+  }
 }
