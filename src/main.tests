@@ -424,6 +424,17 @@ test "a shuffle is undone from the repaired end, and never through a jammed swit
   })
 }
 
+test "a channel's own amplifier doesn't keep it from going home" {
+  with_server(default_layout, () => {
+    first = send("1 status")
+    for order in ["fail A3", "recover", "repair A3", "home C3", "transmit A5", "home C5"] {
+      command(order)
+    }
+
+    expect send("1 status") == first
+  })
+}
+
 test "a customer whose spare is warm doesn't wait for another's warmup" {
   with_options(["--protected", "C5", "--preemptible", "C10"], () => {
     for order in ["warm A6", "fail A5", "fail A10"] { command(order) }
