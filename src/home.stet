@@ -10,12 +10,8 @@ pub spec fn can_go_home(payload: Payload, channel: Size) -> Bool {
   payload.drives.get(channel) is some(:on)
     and payload.amplifiers.get(channel) is not some(:failed)
     and not is_home(payload, channel)
-    and can_straighten(payload, Switch { side: :input, station: channel }, channel)
-    and can_straighten(
-      payload,
-      Switch { side: :output, station: channel },
-      amplifier_reached(payload, channel),
-    )
+    and can_straighten(payload, Switch { side: :input, station: channel })
+    and can_straighten(payload, Switch { side: :output, station: channel })
 }
 
 spec fn is_home(payload: Payload, channel: Size) -> Bool {
@@ -24,12 +20,20 @@ spec fn is_home(payload: Payload, channel: Size) -> Bool {
     and payload.output.get(channel) is some(:straight)
 }
 
-// The switch is straight already, or is free to turn once this one source of power has stopped.
-spec fn can_straighten(payload: Payload, switch: Switch, stopped: Size?) -> Bool {
+// The switch is straight already, or is free to turn once its channel's own power has stopped.
+spec fn can_straighten(payload: Payload, switch: Switch) -> Bool {
   payload.position_of(switch) is some(:straight)
-    or (not payload.jammed.has(switch) and every source in 0..payload.size() {
-      source == stopped or not payload.sends_power(source, switch)
-    })
+    or (not payload.jammed.has(switch)
+      and every source in 0..payload.size() { not is_in_the_way(payload, source, switch) })
+}
+
+// A source sends power through a switch that has to turn for that station's channel to go home. It
+// isn't the channel itself, its own amplifier or the one that it reaches.
+pub spec fn is_in_the_way(payload: Payload, source: Size, switch: Switch) -> Bool {
+  payload.position_of(switch) is some(:up | :down)
+    and payload.sends_power(source, switch)
+    and source != switch.station
+    and (switch.side is :input or amplifier_reached(payload, switch.station) != source)
 }
 
 // The channel ends in service on its own amplifier, at 0.25 dB, and it costs nobody else anything.

@@ -113,6 +113,11 @@ pub fn model_home(payload: Payload, channel: Size) -> Homecoming {
     amplifiers[way_in.end()] = :standby
   }
 
+  if payload.output[channel] is not :straight and amplifiers[channel] is :transmitting {
+    steps.push(:standby(channel))
+    amplifiers[channel] = :standby
+  }
+
   for (side, ring) in turns {
     switch = Switch { side, station: channel }
     if payload.jammed.has(switch) { return :refused(:switch_jammed) }
