@@ -53,8 +53,8 @@
 - An amplifier that a recovery stops and doesn't use again stays on standby. A repaired one is off.
 - If no other refusal applies to a `home`, it gets the one that its first impossible `turn` would
   get by hand. A switch that's already straight never stops it, jammed or powered.
-- `home` stops no amplifier but the one that the channel reaches. Any other that transmits through
-  the switch to be turned gets it refused, even one that serves nobody.
+- `home` stops no amplifier but the channel's own and the one that it reaches. Any other that
+  transmits through the switch to be turned gets it refused, even one that serves nobody.
 - `home` may change the path of another channel that's muted or lost, which gets a `reroute` line.
 - A jammed switch still passes signals in the position that it has.
 - Nothing can be armed while a plan runs, not even a fault. To rehearse a spare that fails during

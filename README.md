@@ -128,7 +128,8 @@ switch that has to turn for it is on a working channel's path. Either order goes
 `home C3` chooses nothing. It takes these steps, leaving out any that would change nothing:
 1. `warm` the channel's own amplifier.
 2. `mute` the channel.
-3. `standby` the amplifier that it reaches now, which stays warm for the next recovery.
+3. `standby` the amplifier that it reaches now, which stays warm for the next recovery. Then, if its
+   own output switch has to turn, `standby` its own amplifier too.
 4. `turn` its own input switch `straight`, and then its own output switch.
 5. `transmit` on its own amplifier.
 6. `unmute` the channel.

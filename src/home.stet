@@ -72,8 +72,8 @@ spec fn leaves_the_rest(was: Payload, now: Payload, channel: Size) -> Bool {
     }
 }
 
-// It stops only the channel's own signal and the amplifier that it reaches. So if a switch that has
-// to turn carries any other power, or is jammed, the interlocks refuse the whole plan.
+// It stops only the channel's signal, the amplifier that it reaches and its own. So if a switch
+// that has to turn carries any other power, or is jammed, the interlocks refuse the whole plan.
 pub fn plan_home(payload: Payload, channel: Size) -> Plan fails Refusal {
   claim if succeeds { result.start() == payload and result.has_no_detours() }
   claim if succeeds { is_homecoming(result, channel) }
@@ -93,6 +93,11 @@ pub fn plan_home(payload: Payload, channel: Size) -> Plan fails Refusal {
   if path_of(payload, channel).amplifier() is some(reached)
       and payload.amplifiers[reached] is :transmitting {
     plan.add(:standby(reached))
+  }
+
+  // If this serves another channel, that one's signal keeps the input switch from turning.
+  if payload.output[channel] is not :straight and plan.end().amplifiers[channel] is :transmitting {
+    plan.add(:standby(channel))
   }
 
   prove every state in plan.states { disturbs_only_its_own(payload, state, channel) }

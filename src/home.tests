@@ -77,8 +77,24 @@ fn shuffled(steps: [Step]) -> Payload {
 }
 
 test "someone else's power in either switch stops a channel from going home" {
-  stopped: List<Step> = each([], [:mute(0)], [:standby(1)])
+  stopped: List<Step> = each([], [:standby(1)])
   expect plan_home(shuffled(stopped), 1) fails :switch_powered
+
+  // The channel no longer reaches the spare, which still feeds its antenna.
+  half_way: List<Step> = [:mute(1), :turn(input(1), :straight), :unmute(1)]
+  expect plan_home(payload_of("cc.", moved_up(1) + half_way), 1) fails :switch_powered
+}
+
+test "its own amplifier is stopped after the one that it reaches, and started again" {
+  expect plan_home(shuffled([:mute(0)]), 1).steps == [
+    :mute(1),
+    :standby(2),
+    :standby(1),
+    :turn(input(1), :straight),
+    :turn(output(1), :straight),
+    :transmit(1),
+    :unmute(1),
+  ]
 }
 
 test "a muted neighbor that's in the way is rerouted, and stays muted" {

@@ -1,13 +1,16 @@
 part of home
 
-// Only the channel's own signal, the amplifier that it reached and its own switches are disturbed.
+// Only the channel's own signal, amplifier and switches, and the amplifier that it reached, are
+// disturbed.
 spec fn disturbs_only_its_own(was: Payload, now: Payload, own: Size) -> Bool {
   now.size() == was.size() and every station in 0..was.size() {
     (station == own or now.drives[station] == was.drives[station])
       and is_same_or_straightened(was.input, now.input, station, own)
       and is_same_or_straightened(was.output, now.output, station, own)
       and if was.amplifiers[station] is :transmitting {
-        now.amplifiers[station] is :transmitting or amplifier_reached(was, own) == station
+        now.amplifiers[station] is :transmitting
+          or station == own
+          or amplifier_reached(was, own) == station
       }
   }
 }
