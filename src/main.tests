@@ -435,6 +435,18 @@ test "a channel's own amplifier doesn't keep it from going home" {
   })
 }
 
+test "a blocked move home says what's in the way" {
+  with_options(["--protected", "C3", "--preemptible", "C2"], () => {
+    for order in ["fail A6", "fail A11", "fail A15", "fail A3", "preempt", "repair A3"] {
+      command(order)
+    }
+
+    expect send("1 arm home C3") == lines(["error 1 switch-powered", "power I3 C2"])
+    for order in ["mute C2", "home C3", "unmute C2", "home C2"] { command(order) }
+    expect send("1 status").count(" 0.25dB in-service\n") == 12
+  })
+}
+
 test "a customer whose spare is warm doesn't wait for another's warmup" {
   with_options(["--protected", "C5", "--preemptible", "C10"], () => {
     for order in ["warm A6", "fail A5", "fail A10"] { command(order) }
