@@ -140,6 +140,28 @@ pub fn model_home(payload: Payload, channel: Size) -> Homecoming {
   :planned(steps + [:unmute(channel)])
 }
 
+// The lines that follow a `switch-powered` for `home`.
+pub fn model_power_lines(payload: Payload, channel: Size) -> List<Text> {
+  var lines = List<Text>()
+  for source, drive in payload.drives {
+    if payload.input[channel] is :straight or source == channel { continue }
+    if drive is :on and walk(payload.input, source, 0).stations.has(channel) {
+      lines.push("power I{channel + 1} C{source + 1}")
+    }
+  }
+
+  way_in = walk(payload.input, channel, 0)
+  for source, amplifier in payload.amplifiers {
+    is_stopped = source == channel or (way_in.end_port == 2 and way_in.end() == source)
+    if payload.output[channel] is :straight or is_stopped { continue }
+    if amplifier is :transmitting and walk(payload.output, source, 2).stations.has(channel) {
+      lines.push("power O{channel + 1} A{source + 1}")
+    }
+  }
+
+  lines
+}
+
 // Every way to set a ring's switches that leaves the jammed ones where they are.
 fn all_settings(ring: [Position], jammed: [Int]) -> List<List<Position>> {
   var settings: List<List<Position>> = [[]]
