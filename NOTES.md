@@ -1,10 +1,7 @@
 # Notes
 
 ## Open questions
-- **What should `home` do when one of its switches can't turn?** The ticket's refusals leave this
-  out, but its steps would break rule 1 or 7. After `fail A3` and `recover`, say, Cobalt's signal
-  passes through Ember's switches, and rule 12 forbids `home C5` to mute it. For now it's refused
-  with `switch-powered` or `switch-jammed`, so Cobalt has to go home first.
+None.
 
 ## Rules that must always hold
 1. A switch never turns while power is passing through it.
@@ -26,6 +23,8 @@
 12. `home` mutes only the channel that I named, and not until the warmup is over.
 13. A ready channel never waits for a warmup, and no working channel is cut until the warmups are
     over.
+14. A `home` that gets `switch-powered` names exactly what I have to stop. Once I've stopped those,
+    it doesn't get `switch-powered`.
 
 ## Other rules
 "A recovery" is either `recover` or `preempt`. README.md says which channels are ready.
@@ -53,6 +52,8 @@
 - An amplifier that a recovery stops and doesn't use again stays on standby. A repaired one is off.
 - If no other refusal applies to a `home`, it gets the one that its first impossible `turn` would
   get by hand. A switch that's already straight never stops it, jammed or powered.
+- If its input switch is powered and its output switch is jammed, a `home` gets `switch-powered`,
+  with the `power` lines of both. It gets `switch-jammed` once those sources have stopped.
 - `home` stops no amplifier but the channel's own and the one that it reaches. Any other that
   transmits through the switch to be turned gets it refused, even one that serves nobody.
 - `home` may change the path of another channel that's muted or lost, which gets a `reroute` line.

@@ -138,8 +138,16 @@ It's refused with the first of these that applies: `busy`, `no-such-unit`, `chan
 `amplifier-failed` (its own has), and `already-so` (it's in service, with both of its own switches
 straight). After those, it gets `switch-jammed` or `switch-powered` if a switch that has to turn is
 jammed, or carries power that steps 2 and 3 don't stop. So undo a shuffle from the repaired end: in
-the example above, after `repair A3`, send C3 home and then C5. If channels block each other,
-clear the switch by hand first: mute the other channel, and stop its amplifier if it's transmitting.
+the example above, after `repair A3`, send C3 home and then C5.
+
+A `switch-powered` for `home` is the only refusal with more than one line. It names each source of
+power that `home` wouldn't stop itself, in each switch that has to turn: first the channels and then
+the amplifiers, each with the lowest number first. To clear the way, `mute` those channels and put
+those amplifiers on `standby`.
+
+    error 1 switch-powered
+    power I5 C3
+    power O5 A6
 
 ## How sure it is
 
@@ -199,6 +207,8 @@ and keeps every working channel that the order may not give up.
 *A move home*
 - Unless a plan is running, one is armed exactly when none of the refusals in "Sending a channel
   home" applies. None of its steps is refused.
+- It gets `switch-powered` only if some source is in the way, and its `power` lines are for just
+  those. It isn't armed while any of them is on, and once they've all stopped none is in the way.
 - When it ends, the channel is in service on its own amplifier, at 0.25 dB.
 - It mutes only that channel, and only once its own amplifier is warm. The same channels are muted
   at its end as at its start.
@@ -215,7 +225,7 @@ and keeps every working channel that the order may not give up.
   prints. Writing a duration in tenths of a second is only tested.
 - They say that a previewed outage is right, and not that it's as short as it could be.
 - They cover one `home` at a time, and don't say that every channel can get home. Channels can block
-  each other, so that each gets `switch-powered`. REVIEWS.md has an example.
+  each other, so that each gets `switch-powered` until an operator mutes one.
 - They say nothing about running out of memory or time, and assume that writing a preview ends.
 
 **Checked at run time:** that each channel has a customer's name, and that the count of tickets
@@ -232,6 +242,8 @@ doesn't overflow. Working out a reply is proved to panic in no other way.
 - A recovery cuts each working channel at most once.
 - That `home` takes just the steps listed, in that order. They're compared with a plain model on
   random rings of up to 16 stations, and so is its reason for a refusal.
+- The order of the `power` lines, joining them into the reply, and that other refusals are one line.
+  A test on random rings stops what they name, and compares them with a plain model.
 - The rest of the replies' text: the telemetry and `classes`, a preview's `service` line, the rest
   of its `reroute` and `step` lines, the order of its `dark` lines, a ticket's progress, and which
   reason an error gives. Three tests execute previews on random rings, and check each outage and the

@@ -36,6 +36,13 @@ pub spec fn is_in_the_way(payload: Payload, source: Size, switch: Switch) -> Boo
     and (switch.side is :input or amplifier_reached(payload, switch.station) != source)
 }
 
+pub spec fn is_blocked(payload: Payload, channel: Size) -> Bool {
+  any source in 0..payload.size() {
+    is_in_the_way(payload, source, Switch { side: :input, station: channel })
+      or is_in_the_way(payload, source, Switch { side: :output, station: channel })
+  }
+}
+
 // The channel ends in service on its own amplifier, at 0.25 dB, and it costs nobody else anything.
 pub spec fn is_homecoming(plan: Plan, channel: Size) -> Bool {
   is_served(plan.end(), channel)
@@ -78,6 +85,7 @@ pub fn plan_home(payload: Payload, channel: Size) -> Plan fails Refusal {
   claim if succeeds { result.start() == payload and result.has_no_detours() }
   claim if succeeds { is_homecoming(result, channel) }
   claim succeeds == can_go_home(payload, channel)
+  claim if fails :switch_powered { is_blocked(payload, channel) }
   claim never panics
   claim terminates
 
@@ -114,4 +122,48 @@ pub fn plan_home(payload: Payload, channel: Size) -> Plan fails Refusal {
 
 fn straighten(edit plan: Plan, switch: Switch) fails Refusal {
   if plan.end().position(switch) is not :straight { plan.add(:turn(switch, :straight)) }
+}
+
+// The channels, or for an output switch the amplifiers, that an operator has to stop before this
+// switch's channel can go home. The lowest comes first.
+pub fn sources_in_the_way(payload: Payload, switch: Switch) -> List<Size> {
+  claim every source: Size { result.has(source) == is_in_the_way(payload, source, switch) }
+  claim never panics
+
+  var sources = List<Size>()
+  if switch.station >= payload.size() or payload.position(switch) is :straight { return sources }
+  reached = path_of(payload, switch.station).amplifier()
+  for source in 0..payload.size() {
+    invariant every other: Size {
+      sources.has(other) == (other < source and is_in_the_way(payload, other, switch))
+    }
+
+    is_own = source == switch.station or (switch.side is :output and reached == source)
+    if not is_own and payload.powers(source, switch) { sources.push(source) }
+  }
+
+  sources
+}
+
+// Once the sources in the way have stopped, the channel isn't blocked. Until then it can't go home.
+pub proof fn stopping_them_clears_the_way(was: Payload, now: Payload, channel: Size) {
+  require now.input == was.input, now.output == was.output
+
+  // Nothing else has started meanwhile.
+  require every source: Size, switch: Switch {
+    if now.sends_power(source, switch) { was.sends_power(source, switch) }
+  }
+
+  spec are_stopped = every source: Size, side: Side {
+    switch = Switch { side, station: channel }
+    if is_in_the_way(was, source, switch) { not now.sends_power(source, switch) }
+  }
+
+  claim is_blocked(now, channel) == not are_stopped
+  claim if can_go_home(now, channel) { are_stopped }
+
+  prove every source: Size, switch: Switch {
+    is_in_the_way(now, source, switch)
+      == (is_in_the_way(was, source, switch) and now.sends_power(source, switch))
+  }
 }

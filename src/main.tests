@@ -417,7 +417,7 @@ test "a shuffle is undone from the repaired end, and never through a jammed swit
   with_server(default_layout, () => {
     first = send("1 status")
     for order in ["fail A3", "recover", "repair A3", "jam O3"] { command(order) }
-    expect_refusal("home C5", "switch-powered")
+    expect send("1 arm home C5") == lines(["error 1 switch-powered", "power I5 C3"])
     expect_refusal("home C3", "switch-jammed")
     for order in ["unjam O3", "home C3", "home C5"] { command(order) }
     expect send("1 status") == first

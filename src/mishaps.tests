@@ -33,6 +33,23 @@ pub fn meddle(edit rng: random.Rng, edit payload: Payload) {
   }
 }
 
+// Stops all power, turns every switch at random, and starts whatever can be started.
+pub fn tangle(edit rng: random.Rng, edit payload: Payload) {
+  var stops = List<Step>(), turns = List<Step>(), starts = List<Step>()
+  for station in 0..payload.size() {
+    stops.append([:mute(station), :standby(station)])
+    for switch in [input(station), output(station)] {
+      turns.push(:turn(switch, Position.all[rng.below(3)]))
+    }
+
+    starts.append([:unmute(station), :transmit(station)])
+  }
+
+  for step in stops + turns + starts {
+    if payload.after(step) is some(next) { payload = next }
+  }
+}
+
 pub fn fail_one(edit rng: random.Rng, edit payload: Payload) {
   if payload.after(:fail_amplifier(rng.below(payload.size()))) is some(next) { payload = next }
 }

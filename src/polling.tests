@@ -2,7 +2,7 @@
 import random
 import ./controller { Controller }
 import ./layout { Layout }
-import ./mishaps { draw_classes, fail_one, meddle, random_payload }
+import ./mishaps { draw_classes, fail_one, meddle, random_payload, tangle }
 import ./model { model_power_lines }
 import ./notation { parse_step }
 import ./payload { Payload }
@@ -179,6 +179,7 @@ test "a blocked move home names just what has to be stopped, and other refusals 
   var rng = random.new(12), blocked = 0, by_both = 0, by_two_channels = 0, then_jammed = 0
   for round in 0..1500 {
     var payload = random_payload(edit rng, 2 + round % 11)
+    if round % 4 == 0 { tangle(edit rng, edit payload) }
     for _ in 0..rng.below(30 * payload.size()) { meddle(edit rng, edit payload) }
 
     var operator = operator_of(payload, tick)

@@ -4,7 +4,7 @@ part proofs/protocol
 import ./controller { Armed, CommandRefusal, Controller, Run, Ticket, ticket_after }
 import ./layout { Layout }
 import ./notation { hyphenated, seconds }
-import ./payload { Refusal }
+import ./payload { Payload, Refusal }
 import ./preview { is_exact_preview, names, preview_lines }
 import ./recovery { RecoveryRefusal }
 import ./request { Message, Request, leading_number, parse_message }
@@ -71,6 +71,13 @@ pub fn answer(
       }
   }
 
+  // A `home` that gets `switch-powered` goes on to name what's in the way.
+  claim if message is some(Message { tag, request: some(:arm(:home(channel))) })
+      and result is some(reply)
+      and reply.starts_with("error " + tag + " switch-powered") {
+    reply == "error " + tag + " switch-powered\n" + power_text(controller.payload, channel)
+  }
+
   claim controller.honors_tickets_of(was)
 
   // Executing an armed ticket starts its plan. Nothing else starts one, or changes an idle payload.
@@ -103,7 +110,12 @@ pub fn answer(
       CommandRefusal(refusal) => refusal.name
     }
 
-    return "error {tag} {hyphenated(reason)}\n"
+    refusal = "error {tag} {hyphenated(reason)}\n"
+    if e is Refusal(:switch_powered) and request is :arm(:home(channel)) {
+      return refusal + power_text(controller.payload, channel)
+    }
+
+    return refusal
   }
 
   reply = ok_reply(tag, lines)
@@ -112,6 +124,10 @@ pub fn answer(
   }
 
   reply
+}
+
+fn power_text(payload: Payload, channel: Size) -> Text {
+  telemetry.power_lines(payload, channel).map(line => "{line}\n").join("")
 }
 
 fn ok_reply(tag: Str, lines: [Text]) -> Text {
