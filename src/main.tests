@@ -447,6 +447,15 @@ test "a blocked move home says what's in the way" {
   })
 }
 
+test "a preview says plainly that a muted customer will lose its path" {
+  with_server(default_layout, () => {
+    for order in ["fail A3", "recover", "mute C3", "standby A5"] { command(order) }
+    expect preview_of("home C5").has("strand C3 Cobalt")
+    for order in ["home C5", "unmute C3"] { command(order) }
+    expect send("1 status").contains("\nC3 Cobalt A6 2.35dB amplifier-idle\n")
+  })
+}
+
 test "a customer whose spare is warm doesn't wait for another's warmup" {
   with_options(["--protected", "C5", "--preemptible", "C10"], () => {
     for order in ["warm A6", "fail A5", "fail A10"] { command(order) }
