@@ -63,11 +63,17 @@ fn ModelPath.is_usable(self, payload: Payload, channel: Int) -> Bool {
     and payload.amplifiers[@input.end()] is not :failed
 }
 
-pub fn model_serves(payload: Payload, channel: Int) -> Bool {
+fn would_serve(payload: Payload, channel: Int) -> Bool {
   path = model_path(payload.input, payload.output, channel)
-  payload.drives[channel] is :on
-    and path.is_usable(payload, channel)
-    and payload.amplifiers[path.input.end()] is :transmitting
+  path.is_usable(payload, channel) and payload.amplifiers[path.input.end()] is :transmitting
+}
+
+pub fn model_serves(payload: Payload, channel: Int) -> Bool {
+  payload.drives[channel] is :on and would_serve(payload, channel)
+}
+
+pub fn is_muted_and_unfit(payload: Payload, channel: Int) -> Bool {
+  payload.drives[channel] is :muted and not would_serve(payload, channel)
 }
 
 // Whether going from one state to the next breaks either interlock.

@@ -109,6 +109,13 @@ pub fn Plan.left_dark(self) -> List<Size> {
   })
 }
 
+// The plan reroutes a muted channel, which would be out of service if it alone were then unmuted.
+pub spec fn Plan.strands(self, channel: Size) -> Bool {
+  @end().after(:unmute(channel)) is some(unmuted)
+    and not keeps_path(@start(), @end(), channel)
+    and not is_served(unmuted, channel)
+}
+
 // How long a step takes, in README.md's numbers.
 pub spec fn time_for(steps: [Step], at: Int, warmup: Warmup) -> Duration {
   step = steps.get(at) else return 0s

@@ -18,6 +18,7 @@ pub spec fn names(lines: [[u8]], kind: [u8], channel: Size) -> Bool {
 
 // The lines name just the channels whose paths change at any point of the plan, and just those that
 // lose their service at any point. A recovery's also name just the unmuted ones that it leaves out.
+// A recovery's and a move home's name just the muted ones that it strands.
 pub spec fn is_exact_preview(lines: [[u8]], order: Order, plan: Plan) -> Bool {
   every channel: Size {
     is_rerouted = plan.start().has_channel(channel)
@@ -28,6 +29,7 @@ pub spec fn is_exact_preview(lines: [[u8]], order: Order, plan: Plan) -> Bool {
     names(lines, "reroute", channel) == is_rerouted
       and names(lines, "interrupt", channel) == is_interrupted
       and names(lines, "dark", channel) == (is_dark and order is :recover(_))
+      and names(lines, "strand", channel) == (plan.strands(channel) and order is not :step(_))
   }
 }
 

@@ -5,8 +5,8 @@ import ./home { plan_home }
 import ./layout { Layout, default_layout }
 import ./mishaps { draw_classes, fail_one, meddle, random_payload }
 import ./model {
-  Score, best_score, best_score_by_paths, in_class, is_harmful, model_home, model_path, model_ready,
-  model_serves, working_paths,
+  Score, best_score, best_score_by_paths, in_class, is_harmful, is_muted_and_unfit, model_home,
+  model_path, model_ready, model_serves, working_paths,
 }
 import ./order { Order }
 import ./payload { Payload }
@@ -44,6 +44,13 @@ fn check_plan(plan: Plan, order: Order) {
   preview = preview_lines(layout, order, plan, 1h)
   expect named(preview, "reroute") == moved and named(preview, "interrupt") == cut
   expect named(preview, "dark") == if order is :recover(_) { lost_in(plan.end(), none) } else { [] }
+
+  expect named(preview, "strand")
+    == moved.filter(channel => is_muted_and_unfit(plan.end(), channel))
+  kinds = preview.map(line => line.cut(' ').0)
+  expect kinds == ["service", "reroute", "interrupt", "strand", "dark", "step"].flat_map(
+    kind => kinds.filter(it => it == kind)
+  )
 
   // A channel that's sent home is muted, even if it has no switch to turn.
   changes = preview.filter(line => not line.starts_with("dark "))
