@@ -25,6 +25,8 @@ None.
     over.
 14. A `home` that gets `switch-powered` names exactly what I have to stop. Once I've stopped those,
     it doesn't get `switch-powered`.
+15. The `strand` lines name exactly the muted channels that the plan reroutes and leaves unable to
+    serve.
 
 ## Other rules
 "A recovery" is either `recover` or `preempt`. README.md says which channels are ready.
@@ -57,6 +59,8 @@ None.
 - `home` stops no amplifier but the channel's own and the one that it reaches. Any other that
   transmits through the switch to be turned gets it refused, even one that serves nobody.
 - `home` may change the path of another channel that's muted or lost, which gets a `reroute` line.
+- A rerouted muted channel gets a `strand` line even if it couldn't serve before the plan either, or
+  if all that it lacks is a `transmit`.
 - A jammed switch still passes signals in the position that it has.
 - Nothing can be armed while a plan runs, not even a fault. To rehearse a spare that fails during
   its warmup, cancel the plan first, which leaves the spare off. That's too late if the plan began

@@ -97,6 +97,10 @@ whose path changes, an `interrupt` line for each that loses service, and the tim
 takes effect. A recovery's preview also has a line such as `dark C7 Fjord standard`, just before the
 steps, for each unmuted channel that's out of service when the plan ends, asked for or not.
 
+The preview of `home`, `recover` or `preempt` has a line such as `strand C3 Cobalt` for each muted
+channel that the plan reroutes, and that would be out of service if it alone were unmuted when the
+plan ends. These go in channel order, after any `interrupt` lines and before any `dark` lines.
+
 The reasons for an error are `bad-request`, `no-such-unit`, `already-so`, `switch-powered`,
 `switch-jammed`, `no-load`, `amplifier-cold`, `amplifier-failed`, `not-protected`,
 `channel-muted`, `nothing-to-recover`, `no-route`, `busy` (a plan is running), `not-armed` and
@@ -174,6 +178,8 @@ those amplifiers on `standby`.
   some point, with each one's customer.
 - A recovery's has a `dark` line for just the unmuted channels that are out of service when the plan
   ends, with each one's customer and class. No other preview has one.
+- A recovery's or a move home's has a `strand` line for just the muted channels that it reroutes and
+  leaves unable to serve, with each one's customer. No other preview has one.
 - An outage is the total time of the steps during which the channel is out, or `indefinitely` if the
   plan leaves it out.
 - Each step takes the time given above, and takes effect when it's due. `warm` steps that are listed
@@ -221,8 +227,8 @@ and keeps every working channel that the order may not give up.
   payload's first state are only tested.
 - The wiring is taken as given: the table of a switch's positions, and the links between stations.
   Tests compare it with a model that's written separately.
-- They cover which channel a `reroute`, `interrupt` or `dark` line names, and which duration a line
-  prints. Writing a duration in tenths of a second is only tested.
+- They cover which channel a `reroute`, `interrupt`, `strand` or `dark` line names, and which
+  duration a line prints. Writing a duration in tenths of a second is only tested.
 - They say that a previewed outage is right, and not that it's as short as it could be.
 - They cover one `home` at a time, and don't say that every channel can get home. Channels can block
   each other, so that each gets `switch-powered` until an operator mutes one.
@@ -245,9 +251,9 @@ doesn't overflow. Working out a reply is proved to panic in no other way.
 - The order of the `power` lines, joining them into the reply, and that other refusals are one line.
   A test on random rings stops what they name, and compares them with a plain model.
 - The rest of the replies' text: the telemetry and `classes`, a preview's `service` line, the rest
-  of its `reroute` and `step` lines, the order of its `dark` lines, a ticket's progress, and which
-  reason an error gives. Three tests execute previews on random rings, and check each outage and the
-  plan's progress by polling `status`.
+  of its `reroute` and `step` lines, the order of its `strand` and `dark` lines, a ticket's
+  progress, and which reason an error gives. Three tests execute previews on random rings, and check
+  each outage and the plan's progress by polling `status`.
 - A ticket from before a restart is refused. That's by chance: each plan that has been armed since
   has about one chance in 800,000 of having its number.
 

@@ -116,6 +116,15 @@ pub spec fn Plan.strands(self, channel: Size) -> Bool {
     and not is_served(unmuted, channel)
 }
 
+// The channels that the plan strands, in order.
+pub fn Plan.stranded(self) -> List<Size> {
+  claim every channel: Size { result.has(channel) == @strands(channel) }
+
+  @rerouted().filter(channel => {
+    @end().after(:unmute(channel)) is some(unmuted) and not is_in_service(unmuted, channel)
+  })
+}
+
 // How long a step takes, in README.md's numbers.
 pub spec fn time_for(steps: [Step], at: Int, warmup: Warmup) -> Duration {
   step = steps.get(at) else return 0s

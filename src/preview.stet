@@ -40,9 +40,13 @@ pub fn preview_lines(layout: Layout, order: Order, plan: Plan, warmup: Warmup) -
 
   claim every line in result { not line.has('\n') }
 
-  // The outages, the classes and the steps' times that it shows are the plan's.
+  // The outages, the customers, the classes and the steps' times that it shows are the plan's.
   claim every channel in plan.interrupted() {
     result.has(interrupt_line(layout, plan, channel, warmup))
+  }
+
+  claim if order is not :step(_) {
+    every channel in plan.stranded() { result.has(strand_line(layout, channel)) }
   }
 
   claim if order is :recover(_) {
@@ -55,21 +59,24 @@ pub fn preview_lines(layout: Layout, order: Order, plan: Plan, warmup: Warmup) -
 
   rerouted = plan.rerouted()
   interrupted = plan.interrupted()
+  stranded: List<Size> = if order is :step(_) { [] } else { plan.stranded() }
   left_dark: List<Size> = if order is :recover(_) { plan.left_dark() } else { [] }
   times = plan.schedule(warmup)
   service = service_line(plan)
   reroutes = rerouted.map(channel => reroute_line(layout, plan, channel))
   interrupts = interrupted.map(channel => interrupt_line(layout, plan, channel, warmup))
+  strands = stranded.map(channel => strand_line(layout, channel))
   darks = left_dark.map(channel => dark_line(layout, plan, channel))
   steps = List.filled_by(times.size, at => step_line(times[at], plan.steps[at]))
   proof lines_name_their_channels(
-    service, reroutes, interrupts, darks, steps, rerouted, interrupted, left_dark,
+    service, reroutes, interrupts, strands, darks, steps, rerouted, interrupted, stranded,
+    left_dark,
   )
-  [service] + reroutes + interrupts + darks + steps
+  [service] + reroutes + interrupts + strands + darks + steps
 }
 
 fn service_line(plan: Plan) -> Text {
-  claim result.starts_with("s") and not result.has('\n')
+  claim result.starts_with("service ") and not result.has('\n')
 
   "service {served(plan.start())} -> {served(plan.end())} of {channels_of(plan.start()).size}"
 }
@@ -94,6 +101,14 @@ fn interrupt_line(layout: Layout, plan: Plan, channel: Size, warmup: Warmup) -> 
 
   outage = plan.outage(channel, warmup).map(time => seconds(time)) else "indefinitely"
   "interrupt {channel_and_customer(layout, channel)} {outage}"
+}
+
+fn strand_line(layout: Layout, channel: Size) -> Text {
+  claim is_about(result, "strand", channel) and not result.has('\n')
+  claim layout.customers.get(channel) is some(some(customer))
+    and result == "strand C{channel + 1} {customer}"
+
+  "strand {channel_and_customer(layout, channel)}"
 }
 
 fn dark_line(layout: Layout, plan: Plan, channel: Size) -> Text {
