@@ -413,6 +413,140 @@ test "channels go home as their amplifiers are repaired" {
   })
 }
 
+fn commands(orders: [Str]) {
+  for order in orders { command(order) }
+}
+
+// Starts where "channels go home as their amplifiers are repaired" ends.
+fn with_channels_sent_home(scenario: fn()) {
+  with_spares_used_up(() => {
+    commands(["repair A3", "home C3", "home C1", "repair A13", "fail A11", "fail A14"])
+    commands(["home C13", "recover", "off A9", "home C9"])
+    scenario()
+  })
+}
+
+fn lines_of_kind(order: Str, kind: Str) -> List<Text> {
+  preview_of(order).filter(line => line.starts_with("{kind} "))
+}
+
+test "ready channels come back first, and a rehearsal is undone with what the replies say" {
+  with_channels_sent_home(() => {
+    // The warmup starts once the ready channel is back, so it can't be canceled.
+    commands(["repair A6", "repair A11", "warm A6", "fail A8", "fail A9"])
+    expect preview_of("recover") == [
+      "service 10 -> 12 of 12",
+      "reroute C8 Granite A8 0.25dB amplifier-failed -> A6 1.65dB in-service",
+      "reroute C9 Harbor A9 0.25dB amplifier-failed -> A11 1.65dB in-service",
+      "step 0.1s mute C8",
+      "step 0.6s turn I8 down",
+      "step 1.1s turn O8 down",
+      "step 1.2s transmit A6",
+      "step 1.3s unmute C8",
+      "step 3.3s warm A11",
+      "step 3.4s mute C9",
+      "step 3.9s turn I9 up",
+      "step 4.4s turn I11 up",
+      "step 4.9s turn O9 up",
+      "step 5.4s turn O11 up",
+      "step 5.5s transmit A11",
+      "step 5.6s unmute C9",
+    ]
+    ticket = ticket_in(send("1 arm recover"))
+    _ = send("2 execute {ticket}")
+    wait(2s)
+    expect send("3 status").contains("\nC8 Granite A6 1.65dB in-service\n")
+    expect send("4 hardware").contains(" A11 off ")
+    expect send("5 cancel {ticket}") == "error 5 too-late\n"
+    wait(4s)
+
+    // Of two ready channels, the protected one goes first.
+    commands(["repair A8", "repair A9", "home C8", "home C9"])
+    commands(["class C10 protected", "fail A5", "fail A10"])
+    expect moves("recover", "C10", "A11") and moves("recover", "C5", "A6")
+    expect preview_of("recover")
+        .filter(line => line.contains(" warm ") or line.contains(" unmute "))
+      == ["step 1.3s unmute C10", "step 3.6s unmute C5"]
+    command("recover")
+
+    // A channel isn't ready if a working one has to move for it.
+    commands(["repair A5", "repair A10", "home C5", "home C10", "off A11"])
+    commands(["class C4 protected", "fail A3", "fail A12"])
+    expect moves("recover", "C3", "A5")
+      and moves("recover", "C5", "A6")
+      and moves("recover", "C12", "A11")
+    expect lines_of_kind("recover", "step")[0] == "step 2.0s warm A11"
+    expect lines_of_kind("recover", "interrupt") == ["interrupt C5 Ember 1.3s"]
+    canceled = ticket_in(send("1 arm recover"))
+    _ = send("2 execute {canceled}")
+    wait(1s)
+    expect send("3 cancel {canceled}") == "ok 3 canceled {canceled}\n"
+    command("recover")
+
+    // The amplifiers that `home` would stop itself aren't named.
+    command("repair A3")
+    expect send("1 arm home C5") == lines(["error 1 switch-powered", "power I5 C3"])
+    expect_refusal("turn I5 straight", "switch-powered")
+
+    command("mute C3")
+    expect preview_of("home C5") == [
+      "service 11 -> 11 of 12",
+      "reroute C3 Cobalt A5 1.65dB muted -> A6 2.35dB muted",
+      "reroute C5 Ember A6 0.95dB in-service -> A5 0.25dB in-service",
+      "interrupt C5 Ember 1.4s",
+      "strand C3 Cobalt",
+      "step 0.1s mute C5",
+      "step 0.2s standby A6",
+      "step 0.3s standby A5",
+      "step 0.8s turn I5 straight",
+      "step 1.3s turn O5 straight",
+      "step 1.4s transmit A5",
+      "step 1.5s unmute C5",
+    ]
+    steps = lines_of_kind("home C5", "step")
+
+    commands(["unmute C3", "home C3", "transmit A5"])
+    expect preview_of("home C5")[0] == "service 12 -> 12 of 12"
+    expect lines_of_kind("home C5", "step") == steps
+    expect not send("1 arm home C5").contains("C3")
+
+    // C5 now reaches A5, while A6 still feeds its antenna.
+    commands(["mute C5", "turn I5 straight", "unmute C5"])
+    expect send("1 arm home C5") == lines(["error 1 switch-powered", "power O5 A6"])
+    command("standby A6")
+    expect preview_of("home C5") == [
+      "service 11 -> 12 of 12",
+      "reroute C5 Ember A5 1.25dB misrouted -> A5 0.25dB in-service",
+      "step 0.1s mute C5",
+      "step 0.2s standby A5",
+      "step 0.7s turn O5 straight",
+      "step 0.8s transmit A5",
+      "step 0.9s unmute C5",
+    ]
+    command("home C5")
+
+    // A muted channel whose path doesn't change isn't stranded, and a manual order has no such
+    // line.
+    commands(["mute C2", "mute C13", "standby A13", "fail A1"])
+    expect lines_of_kind("turn I2 up", "reroute").any(line => line.starts_with("reroute C2 "))
+    expect lines_of_kind("turn I2 up", "strand") == []
+    expect preview_of("recover") == [
+      "service 9 -> 10 of 12",
+      "reroute C1 Aurora A1 0.25dB amplifier-failed -> A2 0.95dB in-service",
+      "reroute C2 Borealis A2 0.25dB muted -> A6 3.05dB muted",
+      "strand C2 Borealis",
+      "step 0.1s mute C1",
+      "step 0.6s turn I1 up",
+      "step 1.1s turn I2 up",
+      "step 1.6s turn O1 up",
+      "step 1.7s standby A2",
+      "step 2.2s turn O2 up",
+      "step 2.3s transmit A2",
+      "step 2.4s unmute C1",
+    ]
+  })
+}
+
 test "a shuffle is undone from the repaired end, and never through a jammed switch" {
   with_server(default_layout, () => {
     first = send("1 status")
