@@ -125,6 +125,28 @@ def the_longest_way_home():
         assert ask("status") == first
 
 
+def the_longest_way_in_the_way():
+    """C1's signal passes every input switch to reach C64's."""
+    with server([NAME] * 64):
+        for order in ("mute C1", "mute C64", "turn I1 up", "turn I64 up", "unmute C1", "unmute C64"):
+            command(order)
+        assert ask("trace C1").count("\nI") == 64
+        assert ask("arm home C64") == "error 1 switch-powered\npower I64 C1\n"
+
+
+def half_of_the_ring_is_stranded():
+    """Each lost channel takes a muted one's amplifier, and only one of those is cold."""
+    with server([NAME] * 64):
+        for station in range(1, 65, 2):
+            command(f"fail A{station}")
+            command(f"mute C{station + 1}")
+        command("off A2")
+        _, preview = arm("recover")
+        assert "\nservice 0 -> 32 of 64\n" in preview, preview
+        assert preview.count("\nstrand ") == 32, preview
+        assert preview.split(" warm A2\n")[0].count(" unmute ") == 31, preview
+
+
 def many_operators_share_one_recovery():
     with server([NAME, "spare"] * 32), ThreadPoolExecutor(20) as operators:
         command("fail A1")
@@ -158,5 +180,7 @@ the_widest_preemption()
 half_of_the_ring_is_given_up()
 the_widest_search_with_classes()
 the_longest_way_home()
+the_longest_way_in_the_way()
+half_of_the_ring_is_stranded()
 many_operators_share_one_recovery()
 bad_options_are_refused()
