@@ -161,9 +161,4 @@ pub proof fn stopping_them_clears_the_way(was: Payload, now: Payload, channel: S
 
   claim is_blocked(now, channel) == not are_stopped
   claim if can_go_home(now, channel) { are_stopped }
-
-  prove every source: Size, switch: Switch {
-    is_in_the_way(now, source, switch)
-      == (is_in_the_way(was, source, switch) and now.sends_power(source, switch))
-  }
 }

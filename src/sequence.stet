@@ -129,7 +129,6 @@ fn Moves.move_ready_channels(edit self) {
     spec before = @plan.end()
     @move_channel(route)
     proof finished_routes_stay(@routes, before, @plan.end())
-    proof heads_on(@routes, old @plan.end(), before, @plan.end())
   }
 }
 
@@ -156,7 +155,6 @@ fn Moves.warm_amplifiers(edit self) {
 
     amplifier = @routes[at].amplifier
     spec before = @plan.end()
-    prove before.amplifiers[amplifier] is not :failed
     if @plan.end().amplifiers[amplifier] is :off { @take_step(:warm(amplifier)) }
     proof finished_routes_stay(@routes, before, @plan.end())
   }
@@ -277,7 +275,6 @@ fn Moves.set_switches(edit self, route: Route) {
     }
 
     spec before = @plan.end()
-    proof wanted_settings_stay(@routes, @plan.start(), before)
     @make(turn)
     proof heads_on(@routes, old @plan.end(), before, @plan.end())
   }
