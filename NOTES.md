@@ -41,8 +41,8 @@ None.
 - One channel of a higher class outweighs any number of a lower one.
 - A channel that's given up isn't cut until the plan's warmups are over. After that it may be
   cut first, to keep the others' outages short. It ends unmuted, so it counts as lost.
-- Whether a channel is ready goes by the payload before the plan starts. A channel that will be given
-  up still counts as working.
+- Whether a channel is ready goes by the payload before the plan starts. A channel that will be
+  given up still counts as working.
 - A lost channel that's muted so that a ready one's switch can turn shows `muted` during the warmup.
 - A recovery never unmutes a channel that an operator muted, but it may reroute it or take its
   amplifier, whatever its class. It may also use an amplifier that an operator switched off.

@@ -78,7 +78,7 @@ again.
 | `trace C3` | A channel's path, port by port, and its margin |
 | `arm ORDER` | `armed TICKET` and a preview. Nothing changes yet |
 | `execute TICKET` | `running`, `done` or `canceled`. It starts the plan, and disarms all others |
-| `cancel TICKET` | `canceled`, if none of the plan's steps has taken effect, as during an opening warmup |
+| `cancel TICKET` | `canceled`, if none of the plan's steps has taken effect, as during a warmup that comes first |
 
 | Order | Does |
 |-|-|
@@ -213,8 +213,9 @@ and keeps every working channel that the order may not give up.
 *A move home*
 - Unless a plan is running, one is armed exactly when none of the refusals in "Sending a channel
   home" applies. None of its steps is refused.
-- It gets `switch-powered` only if some source is in the way, and its `power` lines are for just
-  those. It isn't armed while any of them is on, and once they've all stopped none is in the way.
+- It gets `switch-powered` only if a switch that has to turn carries power that it wouldn't stop
+  itself, and its `power` lines are for just those sources. It isn't armed while any of them is on,
+  and once they've all stopped it doesn't get `switch-powered`.
 - When it ends, the channel is in service on its own amplifier, at 0.25 dB.
 - It mutes only that channel, and only once its own amplifier is warm. The same channels are muted
   at its end as at its start.

@@ -128,8 +128,11 @@ def the_longest_way_home():
 def the_longest_way_in_the_way():
     """C1's signal passes every input switch to reach C64's."""
     with server([NAME] * 64):
-        for order in ("mute C1", "mute C64", "turn I1 up", "turn I64 up", "unmute C1", "unmute C64"):
-            command(order)
+        for station in (1, 64):
+            command(f"mute C{station}")
+            command(f"turn I{station} up")
+        for station in (1, 64):
+            command(f"unmute C{station}")
         assert ask("trace C1").count("\nI") == 64
         assert ask("arm home C64") == "error 1 switch-powered\npower I64 C1\n"
 
