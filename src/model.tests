@@ -229,7 +229,7 @@ fn ways_to_serve(payload: Payload, channel: Int) -> List<(Partial, Partial)> {
   ways
 }
 
-// What NOTES.md compares recoveries by, in its order. The least is the best.
+// What README.md compares recoveries by, in its order. The least is the best.
 pub data Score {
   protected_still_lost: Int,
   standard_still_lost: Int,
