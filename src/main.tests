@@ -1,39 +1,11 @@
 // These tests run the real main on a simulated network and clock.
-import tasks
-import server/scenarios {
-  checkpoint, kill, move_clock, send_sigterm, start, udp_connect_to, wait, write_bytes,
+import server/scenarios { checkpoint, kill, move_clock, send_sigterm, start, wait }
+import ./client {
+  arm, begin, command, commands, connect, expect_refusal, given_up, lines, lines_of_kind, moves,
+  outline, preview_of, race, send, ticket_in, with_options, with_server,
 }
 
 with scenarios
-
-fn with_server(ring: Str, scenario: fn()) { with_options(["--ring", ring], scenario) }
-
-fn with_options(options: List<Text>, scenario: fn()) {
-  scenarios.run(main, settings: ["--port", "8090"] + options, () => {
-    udp_connect_to("operator", 8090)
-    scenario()
-  })
-}
-
-// Sends a datagram, and returns the reply, which is empty if none came.
-fn send(datagram: [u8], operator: Str = "operator") -> Text {
-  write_bytes(operator, datagram, 100ms).bytes().utf8_lossy()
-}
-
-fn lines(expected: [Str]) -> Text { "{expected.join("\n")}\n" }
-
-fn ticket_in(reply: Str) -> Text {
-  ["ok", _, "armed", ticket, ..] = reply.words().list()[..] else panic("not armed: {reply}")
-  ticket
-}
-
-// Arms an order, executes it, and waits until it's done.
-fn command(order: Str) {
-  ticket = ticket_in(send("1 arm {order}"))
-  _ = send("2 execute {ticket}")
-  wait(200s)
-  expect send("3 execute {ticket}") == "ok 3 done {ticket}\n"
-}
 
 test "telemetry reports the channels, the hardware and a channel's path" {
   with_server("Ann,spare,Bob", () => {
@@ -117,7 +89,7 @@ test "a class order is refused as other orders are" {
       expect send("3 arm class {words}") == "error 3 bad-request\n"
     }
 
-    _ = send("4 execute {ticket_in(send("4 arm warm A2"))}")
+    _ = begin("warm A2")
     expect send("5 arm class C1 protected") == "error 5 busy\n"
     expect send("6 classes") == lines(["ok 6 classes", "C1 Ann standard"])
   })
@@ -127,7 +99,7 @@ test "the interlocks refuse an order when it's armed" {
   with_server("Ann,spare,spare", () => {
     expect send("1 arm turn I1 up") == "error 1 switch-powered\n"
     expect send("2 arm turn O1 down") == "error 2 switch-powered\n"
-    for order in ["warm A2", "turn O2 down", "turn O3 up", "jam O3"] { command(order) }
+    commands(["warm A2", "turn O2 down", "turn O3 up", "jam O3"])
     expect send("3 arm transmit A2") == "error 3 no-load\n"
     expect send("4 arm turn O3 down") == "error 4 switch-jammed\n"
     expect send("5 hardware").ends_with("I3 straight | A3 off | O3 up jammed\n")
@@ -136,7 +108,7 @@ test "the interlocks refuse an order when it's armed" {
 
 test "a warmup can be polled and canceled, whatever the wall clock does" {
   with_server("Ann,spare", () => {
-    ticket = ticket_in(send("1 arm warm A2"))
+    ticket = arm("warm A2")
     expect send("2 execute {ticket}") == "ok 2 running {ticket} step 1 of 1 180.0s left\n"
     move_clock(1h)
     wait(100s)
@@ -191,29 +163,6 @@ test "a recovery is previewed, runs on its schedule, and can't be stopped halfwa
   })
 }
 
-// A preview's lines, without the first, the steps or the length of a brief interruption.
-fn outline(order: Str) -> List<Text> {
-  preview = send("1 arm {order}")
-  _ = ticket_in(preview)
-  preview.lines()[1..].filter(line => not line.starts_with("step ")).map(line => {
-    is_brief = line.starts_with("interrupt ") and not line.ends_with(" indefinitely")
-    if is_brief { "{line.cut_last(' ').0} (briefly)" } else { "{line}" }
-  })
-}
-
-fn dark_lines(order: Str) -> List<Text> { outline(order).filter(line => line.starts_with("dark ")) }
-
-fn given_up(order: Str) -> List<Text> {
-  outline(order).filter(line => line.ends_with(" indefinitely"))
-}
-
-fn moves(order: Str, channel: Str, amplifier: Str) -> Bool {
-  outline(order)
-    .any(line => line.starts_with("reroute {channel} ") and line.contains(" -> {amplifier} "))
-}
-
-fn expect_refusal(order: Str, reason: Str) { expect send("1 arm {order}") == "error 1 {reason}\n" }
-
 test "contracts are honored as the spares run out" {
   with_options(["--protected", "C3,C8", "--preemptible", "C1,C12"], () => {
     classes = send("1 classes")
@@ -239,16 +188,16 @@ test "contracts are honored as the spares run out" {
       "service 11 -> 12 of 12",
       "reroute C1 Aurora A1 0.25dB in-service -> A15 0.95dB in-service",
       "reroute C3 Cobalt A3 0.25dB amplifier-failed -> A1 1.65dB in-service",
-      "interrupt C1 Aurora (briefly)",
+      "interrupt C1 Aurora 1.3s",
     ]
     command("recover")
 
     // The last spare goes to the protected C8, though C7 would lose less.
-    for order in ["fail A13", "recover"] { command(order) }
+    commands(["fail A13", "recover"])
     expect send("1 status").contains("\nC13 Kelp A11 ")
-    for order in ["fail A7", "fail A8"] { command(order) }
+    commands(["fail A7", "fail A8"])
     expect moves("recover C7", "C7", "A6")
-    expect dark_lines("recover C7") == ["dark C8 Granite protected"]
+    expect lines_of_kind("recover C7", "dark") == ["dark C8 Granite protected"]
     expect outline("recover") == [
       "service 10 -> 11 of 12",
       "reroute C8 Granite A8 0.25dB amplifier-failed -> A6 1.65dB in-service",
@@ -257,7 +206,7 @@ test "contracts are honored as the spares run out" {
     command("recover")
 
     // With no spare left, a channel four stations away is given up.
-    expect dark_lines("fail A6") == []
+    expect lines_of_kind("fail A6", "dark") == []
     command("fail A6")
     expect_refusal("recover", "no-route")
     expect_refusal("preempt C7", "not-protected")
@@ -265,8 +214,9 @@ test "contracts are honored as the spares run out" {
     expect given_up("preempt") == ["interrupt C12 Juniper indefinitely"]
     expect moves("preempt", "C13", "A12")
     expect moves("preempt", "C9", "A11") != moves("preempt", "C10", "A11")
-    expect dark_lines("preempt") == ["dark C7 Fjord standard", "dark C12 Juniper preemptible"]
-    ticket = ticket_in(send("1 arm preempt"))
+    expect lines_of_kind("preempt", "dark")
+      == ["dark C7 Fjord standard", "dark C12 Juniper preemptible"]
+    ticket = arm("preempt")
 
     // A change of class disarms the plan that relied on the old one.
     expect send("1 arm class C12 standard").lines()[1..]
@@ -292,35 +242,24 @@ test "contracts are honored as the spares run out" {
 
     // Repairs bring the others back, by class.
     command("repair A8")
-    expect dark_lines("recover") == ["dark C9 Harbor preemptible"]
+    expect lines_of_kind("recover", "dark") == ["dark C9 Harbor preemptible"]
     command("recover")
     expect send("1 status").contains("\nC7 Fjord A8 0.95dB in-service\n")
     command("repair A7")
-    expect dark_lines("recover") == []
+    expect lines_of_kind("recover", "dark") == []
     command("recover")
     expect send("1 status").count(" in-service\n") == 12
   })
 }
 
-// A preview's lines, without the first.
-fn preview_of(order: Str) -> List<Text> {
-  preview = send("1 arm {order}")
-  _ = ticket_in(preview)
-  preview.lines()[1..].map(line => "{line}")
-}
-
 // Starts where "contracts are honored as the spares run out" ends, with a warmup of 2 s.
 fn with_spares_used_up(scenario: fn()) {
   with_options(["--protected", "C3,C8", "--preemptible", "C1,C12", "--warmup", "2s"], () => {
-    for order in ["fail A3", "recover", "fail A13", "recover", "fail A7", "fail A8", "recover"] {
-      command(order)
-    }
+    commands(["fail A3", "recover", "fail A13", "recover", "fail A7", "fail A8", "recover"])
 
-    for order in ["fail A6", "class C12 standard", "class C1 standard", "class C9 preemptible"] {
-      command(order)
-    }
+    commands(["fail A6", "class C12 standard", "class C1 standard", "class C9 preemptible"])
 
-    for order in ["preempt C8", "repair A8", "recover", "repair A7", "recover"] { command(order) }
+    commands(["preempt C8", "repair A8", "recover", "repair A7", "recover"])
     scenario()
   })
 }
@@ -347,7 +286,7 @@ test "channels go home as their amplifiers are repaired" {
       "step 3.3s transmit A3",
       "step 3.4s unmute C3",
     ]
-    ticket = ticket_in(send("1 arm home C3"))
+    ticket = arm("home C3")
     hardware = send("2 hardware")
     expect send("3 execute {ticket}") == "ok 3 running {ticket} step 1 of 7 3.4s left\n"
     wait(1s)
@@ -381,7 +320,7 @@ test "channels go home as their amplifiers are repaired" {
     // A lost channel goes home too, and its preview says nothing of another that's lost.
     command("mute C13")
     expect_refusal("home C13", "channel-muted")
-    for order in ["unmute C13", "repair A13", "fail A11", "fail A14"] { command(order) }
+    commands(["unmute C13", "repair A13", "fail A11", "fail A14"])
     expect preview_of("home C13") == [
       "service 10 -> 11 of 12",
       "reroute C13 Kelp A11 1.65dB amplifier-failed -> A13 0.25dB in-service",
@@ -413,10 +352,6 @@ test "channels go home as their amplifiers are repaired" {
   })
 }
 
-fn commands(orders: [Str]) {
-  for order in orders { command(order) }
-}
-
 // Starts where "channels go home as their amplifiers are repaired" ends.
 fn with_channels_sent_home(scenario: fn()) {
   with_spares_used_up(() => {
@@ -424,10 +359,6 @@ fn with_channels_sent_home(scenario: fn()) {
     commands(["home C13", "recover", "off A9", "home C9"])
     scenario()
   })
-}
-
-fn lines_of_kind(order: Str, kind: Str) -> List<Text> {
-  preview_of(order).filter(line => line.starts_with("{kind} "))
 }
 
 test "ready channels come back first, and a rehearsal is undone with what the replies say" {
@@ -452,8 +383,7 @@ test "ready channels come back first, and a rehearsal is undone with what the re
       "step 5.5s transmit A11",
       "step 5.6s unmute C9",
     ]
-    ticket = ticket_in(send("1 arm recover"))
-    _ = send("2 execute {ticket}")
+    ticket = begin("recover")
     wait(2s)
     expect send("3 status").contains("\nC8 Granite A6 1.65dB in-service\n")
     expect send("4 hardware").contains(" A11 off ")
@@ -477,8 +407,7 @@ test "ready channels come back first, and a rehearsal is undone with what the re
       and moves("recover", "C12", "A11")
     expect lines_of_kind("recover", "step")[0] == "step 2.0s warm A11"
     expect lines_of_kind("recover", "interrupt") == ["interrupt C5 Ember 1.3s"]
-    canceled = ticket_in(send("1 arm recover"))
-    _ = send("2 execute {canceled}")
+    canceled = begin("recover")
     wait(1s)
     expect send("3 cancel {canceled}") == "ok 3 canceled {canceled}\n"
     command("recover")
@@ -550,10 +479,10 @@ test "ready channels come back first, and a rehearsal is undone with what the re
 test "a shuffle is undone from the repaired end, and never through a jammed switch" {
   with_server(default_layout, () => {
     first = send("1 status")
-    for order in ["fail A3", "recover", "repair A3", "jam O3"] { command(order) }
+    commands(["fail A3", "recover", "repair A3", "jam O3"])
     expect send("1 arm home C5") == lines(["error 1 switch-powered", "power I5 C3"])
     expect_refusal("home C3", "switch-jammed")
-    for order in ["unjam O3", "home C3", "home C5"] { command(order) }
+    commands(["unjam O3", "home C3", "home C5"])
     expect send("1 status") == first
   })
 }
@@ -561,9 +490,7 @@ test "a shuffle is undone from the repaired end, and never through a jammed swit
 test "a channel's own amplifier doesn't keep it from going home" {
   with_server(default_layout, () => {
     first = send("1 status")
-    for order in ["fail A3", "recover", "repair A3", "home C3", "transmit A5", "home C5"] {
-      command(order)
-    }
+    commands(["fail A3", "recover", "repair A3", "home C3", "transmit A5", "home C5"])
 
     expect send("1 status") == first
   })
@@ -571,31 +498,28 @@ test "a channel's own amplifier doesn't keep it from going home" {
 
 test "a blocked move home says what's in the way" {
   with_options(["--protected", "C3", "--preemptible", "C2"], () => {
-    for order in ["fail A6", "fail A11", "fail A15", "fail A3", "preempt", "repair A3"] {
-      command(order)
-    }
+    commands(["fail A6", "fail A11", "fail A15", "fail A3", "preempt", "repair A3"])
 
     expect send("1 arm home C3") == lines(["error 1 switch-powered", "power I3 C2"])
-    for order in ["mute C2", "home C3", "unmute C2", "home C2"] { command(order) }
+    commands(["mute C2", "home C3", "unmute C2", "home C2"])
     expect send("1 status").count(" 0.25dB in-service\n") == 12
   })
 }
 
 test "a preview says plainly that a muted customer will lose its path" {
   with_server(default_layout, () => {
-    for order in ["fail A3", "recover", "mute C3", "standby A5"] { command(order) }
+    commands(["fail A3", "recover", "mute C3", "standby A5"])
     expect preview_of("home C5").has("strand C3 Cobalt")
-    for order in ["home C5", "unmute C3"] { command(order) }
+    commands(["home C5", "unmute C3"])
     expect send("1 status").contains("\nC3 Cobalt A6 2.35dB amplifier-idle\n")
   })
 }
 
 test "a customer whose spare is warm doesn't wait for another's warmup" {
   with_options(["--protected", "C5", "--preemptible", "C10"], () => {
-    for order in ["warm A6", "fail A5", "fail A10"] { command(order) }
+    commands(["warm A6", "fail A5", "fail A10"])
     expect preview_of("recover").has("step 2.3s unmute C5")
-    ticket = ticket_in(send("1 arm recover"))
-    _ = send("2 execute {ticket}")
+    ticket = begin("recover")
     wait(2.3s)
     expect send("3 status").contains("\nC5 Ember A6 0.95dB in-service\n")
     expect send("4 cancel {ticket}") == "error 4 too-late\n"
@@ -604,7 +528,7 @@ test "a customer whose spare is warm doesn't wait for another's warmup" {
 
 test "an amplifier takes the warmup that the option gives" {
   with_options(["--warmup", "7.5s"], () => {
-    ticket = ticket_in(send("1 arm warm A6"))
+    ticket = arm("warm A6")
     expect send("2 execute {ticket}") == "ok 2 running {ticket} step 1 of 1 7.5s left\n"
     wait(7s)
     expect send("3 hardware").contains(" A6 off ")
@@ -615,7 +539,7 @@ test "an amplifier takes the warmup that the option gives" {
 
 test "a recovery of one channel leaves another that's lost alone" {
   with_server("Ann,spare,Bob,spare", () => {
-    for order in ["fail A1", "fail A3"] { command(order) }
+    commands(["fail A1", "fail A3"])
     (chosen, other) = each((1, 3), (3, 1))
     command("recover C{chosen}")
     expect send("1 trace C{chosen}").contains(" 0.95dB in-service\n")
@@ -627,7 +551,7 @@ test "a recovery's preview names who stays dark, asked for or not, but nobody wh
   with_options(
     ["--ring", "Ann,Bob,Cy,Di,spare", "--protected", "C3", "--preemptible", "C1"],
     () => {
-      for order in ["fail A1", "fail A2", "fail A3", "standby A4", "mute C2"] { command(order) }
+      commands(["fail A1", "fail A2", "fail A3", "standby A4", "mute C2"])
       preview = send("1 arm recover C4")
       expect preview == lines([
         "ok 1 armed {ticket_in(preview)}",
@@ -643,10 +567,10 @@ test "a recovery's preview names who stays dark, asked for or not, but nobody wh
 
 test "a ticket from before a restart doesn't start a plan that was armed after it" {
   with_server("Ann,spare", () => {
-    ticket = ticket_in(send("1 arm warm A2"))
+    ticket = arm("warm A2")
     kill()
     start([])
-    udp_connect_to("another", 8090)
+    connect("another")
     _ = ticket_in(send("2 arm fail A1", "another"))
     expect send("3 execute {ticket}", "another") == "error 3 not-armed\n"
   })
@@ -655,7 +579,7 @@ test "a ticket from before a restart doesn't start a plan that was armed after i
 test "a recovery that was armed before another failure can't be executed" {
   with_server("Ann,spare", () => {
     command("fail A1")
-    ticket = ticket_in(send("1 arm recover C1"))
+    ticket = arm("recover C1")
     command("fail A2")
     expect send("2 execute {ticket}") == "error 2 not-armed\n"
     expect send("3 arm recover C1") == "error 3 no-route\n"
@@ -666,14 +590,8 @@ test "a recovery that was armed before another failure can't be executed" {
 test "when operators execute at once, only one of their plans runs" {
   with_server("Ann,spare", () => {
     command("warm A2")
-    tickets = ["transmit A2", "turn O2 up"].map(order => ticket_in(send("1 arm {order}")))
-    for i in 0..2 { udp_connect_to("operator-{i}", 8090) }
-    replies = simulate(only: [], () => {
-      tasks.map_index(2, i => send("2 execute {tickets[i]}", "operator-{i}"))
-    })
-
-    winner = replies.find_where(reply => reply.starts_with("ok 2 running")) else panic("none ran")
-    expect replies[1 - winner] == "error 2 not-armed\n"
+    (winner, reply) = race(["transmit A2", "turn O2 up"])
+    expect reply.starts_with("ok 2 running")
     wait(1s)
     outcomes = ["A2 transmitting | O2 straight powered\n", "A2 standby | O2 up\n"]
     expect send("3 hardware").ends_with(outcomes[winner])
@@ -683,14 +601,7 @@ test "when operators execute at once, only one of their plans runs" {
 test "a preemption races a change of class, and never cuts a channel that has become standard" {
   with_options(["--ring", "Ann,Bob", "--protected", "C1", "--preemptible", "C2"], () => {
     command("fail A1")
-    tickets = ["preempt", "class C2 standard"].map(order => ticket_in(send("1 arm {order}")))
-    for i in 0..2 { udp_connect_to("operator-{i}", 8090) }
-    replies = simulate(only: [], () => {
-      tasks.map_index(2, i => send("2 execute {tickets[i]}", "operator-{i}"))
-    })
-
-    winner = replies.find_where(reply => reply.starts_with("ok 2 ")) else panic("none ran")
-    expect replies[1 - winner] == "error 2 not-armed\n"
+    (winner, _) = race(["preempt", "class C2 standard"])
     wait(10s)
     expect send("3 classes").contains("C2 Bob standard") == (winner == 1)
     expect send("4 status").contains("C2 Bob A2 0.25dB in-service") == (winner == 1)
@@ -699,15 +610,8 @@ test "a preemption races a change of class, and never cuts a channel that has be
 
 test "a move home races a failure, and never leaves a working spare for a failed amplifier" {
   with_server("Ann,spare", () => {
-    for order in ["fail A1", "recover", "repair A1"] { command(order) }
-    tickets = ["home C1", "fail A1"].map(order => ticket_in(send("1 arm {order}")))
-    for i in 0..2 { udp_connect_to("operator-{i}", 8090) }
-    replies = simulate(only: [], () => {
-      tasks.map_index(2, i => send("2 execute {tickets[i]}", "operator-{i}"))
-    })
-
-    winner = replies.find_where(reply => reply.starts_with("ok 2 ")) else panic("none ran")
-    expect replies[1 - winner] == "error 2 not-armed\n"
+    commands(["fail A1", "recover", "repair A1"])
+    (winner, _) = race(["home C1", "fail A1"])
     wait(200s)
     outcomes = ["C1 Ann A1 0.25dB in-service", "C1 Ann A2 0.95dB in-service"]
     expect send("3 status") == lines(["ok 3 idle", outcomes[winner]])
