@@ -82,6 +82,10 @@ pub fn lines_of_kind(order: Str, kind: Str) -> List<Text> {
   preview_of(order).filter(line => line.starts_with("{kind} "))
 }
 
+pub fn steps_of_kind(order: Str, verbs: [Str]) -> List<Text> {
+  lines_of_kind(order, "step").filter(line => verbs.any(verb => line.contains(" {verb} ")))
+}
+
 pub fn given_up(order: Str) -> List<Text> {
   preview_of(order).filter(line => line.ends_with(" indefinitely"))
 }
