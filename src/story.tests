@@ -56,6 +56,15 @@ table Scene                 | orders: [Str] {
 
   // Recoveries take the amplifiers of muted channels.
   c2_and_c13_are_muted      | ["mute C2", "mute C13", "standby A13", "fail A1"]
+  a10_fails                 | ["fail A10"]
+  c2_and_c13_are_stranded   | ["recover"]
+  o2_is_jammed              | ["jam O2", "unmute C2"]
+  c1_is_muted               | ["mute C1"]
+  o2_is_freed               | ["unjam O2"]
+  c2_goes_home              | ["home C2"]
+  c12_and_c13_are_lost      | ["repair A12", "standby A13", "unmute C13"]
+  a4_and_a8_fail            | ["recover", "fail A4", "fail A8"]
+  c9_is_given_up_again      | ["preempt"]
 }
 
 type Story { scene: Scene = :start }
@@ -442,5 +451,119 @@ test "a recovery strands a muted channel that it reroutes, and not one whose pat
       "step 2.3s transmit A2",
       "step 2.4s unmute C1",
     ]
+  })
+}
+
+test "a plan that's canceled while armed can't run, and leaves the other plans armed" {
+  with_story(story => {
+    story.play_to(:c2_and_c13_are_muted)
+    (turn, recover) = (arm("turn I2 up"), arm("recover"))
+    (preview, status) = (preview_of("recover"), send("1 status"))
+    expect send("2 cancel {recover}") == "ok 2 canceled {recover}\n"
+    expect send("3 execute {recover}") == "ok 3 canceled {recover}\n"
+    wait(10s)
+    expect send("1 status") == status
+    expect arm("turn I2 up") == turn
+    expect arm("recover").to_int() == recover.to_int().map(ticket => ticket + 1)
+    expect preview_of("recover") == preview
+  })
+}
+
+test "a preview with every kind of line has them in order" {
+  with_story(story => {
+    story.play_to(:a10_fails)
+    expect preview_of("preempt")
+      == [
+        "service 8 -> 9 of 12",
+        "reroute C10 Indigo A10 0.25dB amplifier-failed -> A11 0.95dB in-service",
+        "reroute C12 Juniper A11 0.95dB in-service -> A13 0.95dB in-service",
+        "reroute C13 Kelp A13 0.25dB muted -> A14 0.95dB muted",
+        "interrupt C12 Juniper 1.3s",
+        "strand C13 Kelp",
+        "dark C1 Aurora standard",
+      ] + lines_of_kind("preempt", "step")
+    expect preview_of("preempt").last_items(1) == ["step 4.7s unmute C10"]
+  })
+}
+
+test "a recovery that strands two channels names them in order" {
+  with_story(story => {
+    story.play_to(:a10_fails)
+    expect lines_of_kind("recover", "strand") == ["strand C2 Borealis", "strand C13 Kelp"]
+    expect lines_of_kind("recover", "dark") == []
+  })
+}
+
+test "a standard channel that's ready comes back before a protected one that isn't" {
+  with_story(story => {
+    story.play_to(:a10_fails)
+    expect steps_of_kind("recover", ["unmute"])
+      == ["step 2.4s unmute C1", "step 4.8s unmute C12", "step 7.1s unmute C10"]
+  })
+}
+
+test "`home` is told of the power in its input switch before the jam in its output switch" {
+  with_story(story => {
+    story.play_to(:o2_is_jammed)
+    expect send("1 arm home C2") == lines(["error 1 switch-powered", "power I2 C1"])
+    story.play_to(:c1_is_muted)
+    expect_refusal("home C2", "switch-jammed")
+  })
+}
+
+test "`home` brings back a lost channel and strands a muted one, and interrupts nobody" {
+  with_story(story => {
+    story.play_to(:o2_is_freed)
+    expect outline("home C2") == [
+      "service 9 -> 10 of 12",
+      "reroute C1 Aurora A2 0.95dB muted -> A6 3.75dB muted",
+      "reroute C2 Borealis A6 3.05dB amplifier-idle -> A2 0.25dB in-service",
+      "strand C1 Aurora",
+    ]
+    expect preview_of("home C2").last_items(1) == ["step 1.4s unmute C2"]
+  })
+}
+
+test "a lost channel that's muted for a ready one's sake stays muted during the warmup" {
+  with_story(story => {
+    story.play_to(:c12_and_c13_are_lost)
+    expect preview_of("recover") == [
+      "service 9 -> 11 of 12",
+      "reroute C12 Juniper A13 0.95dB amplifier-idle -> A12 0.25dB in-service",
+      "reroute C13 Kelp A14 0.95dB amplifier-failed -> A13 0.25dB in-service",
+      "step 0.1s mute C12",
+      "step 0.2s mute C13",
+      "step 0.7s turn I13 straight",
+      "step 1.2s turn O13 straight",
+      "step 1.3s transmit A13",
+      "step 1.4s unmute C13",
+      "step 3.4s warm A12",
+      "step 3.9s turn I12 straight",
+      "step 4.4s turn O12 straight",
+      "step 4.5s transmit A12",
+      "step 4.6s unmute C12",
+    ]
+    _ = begin("recover")
+    wait(2.4s)
+    status = send("3 status")
+    expect status.contains(" step 7 of 11 2.2s left\n")
+    expect status.contains("\nC12 Juniper A14 1.65dB muted\nC13 Kelp A13 0.25dB in-service\n")
+  })
+}
+
+test "`preempt` brings back a ready channel before it cuts the one that it gives up" {
+  with_story(story => {
+    story.play_to(:a4_and_a8_fail)
+    expect steps_of_kind("preempt", ["mute", "unmute"]) == [
+      "step 0.1s mute C4",
+      "step 1.3s unmute C4",
+      "step 1.4s mute C8",
+      "step 2.0s mute C9",
+      "step 3.8s unmute C8",
+      "step 3.9s unmute C9",
+    ]
+    expect lines_of_kind("preempt", "interrupt") == ["interrupt C9 Harbor indefinitely"]
+    story.play_to(:c9_is_given_up_again)
+    expect send("1 status").contains("\nC9 Harbor A10 0.95dB amplifier-failed\n")
   })
 }
