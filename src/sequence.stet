@@ -15,18 +15,25 @@ import ./search { all_agree }
 type Moves { plan: Plan, routes: List<Route> }
   claim can_be_set(@routes, @plan.start())
   claim every state in @plan.states { heads_for(@routes, @plan.start(), state) }
-  claim every state in @plan.states { powers_bystanders(@routes, @plan.start(), state) }
+
+  // Each method that takes a step requires that this stays true, as in `may_move` or `may_turn`.
+  claim every channel: Size {
+    if @must_leave_alone(channel) { plan_leaves_alone(@plan, channel) }
+  }
+
+  claim @plan.warms_before_it_cuts()
   claim every at, step in @plan.steps {
     if step is :warm(_) {
-      has_cut_nobody(@plan, at + 1)
-        and are_ready_routes_finished(@routes, @plan.start(), @plan.states[at])
+      are_ready_routes_finished(@routes, @plan.start(), @plan.states[at])
     }
   }
+
   claim unmutes_none(@plan.start(), @plan.end())
   claim every method {
     @routes == old @routes and @plan.start() == old @plan.start()
   }
   claim every method { heads_for(@routes, old @plan.end(), @plan.end()) }
+  claim every method { @may_interrupt() or not (old self).may_interrupt() }
 
 pub spec fn can_be_set(routes: [Route], start: Payload) -> Bool {
   all_agree(routes) and every route in routes {
@@ -107,7 +114,6 @@ pub fn sequence(start: Payload, routes: [Route]) -> Plan {
     finished_routes_stay(routes, start, state)
   }
 
-  proof warming_cuts_nobody(moves.plan)
   proof no_detours(routes, moves.plan)
   proof only_the_moved_are_cut(routes, moves.plan)
   moves.plan
@@ -115,20 +121,20 @@ pub fn sequence(start: Payload, routes: [Route]) -> Plan {
 
 // The highest class goes first, and the lowest number within a class.
 fn Moves.move_ready_channels(edit self) {
-  proved require @plan.steps.is_empty()
-  claim @may_warm()
+  claim are_ready_routes_finished(@routes, @plan.start(), @plan.end())
   claim never panics
 
   start = copy @plan.start()
   ready = ready_routes(@routes, start)
     .sorted_by(route => (Int(start.classes[route.channel]), route.channel))
   for at, route in ready {
-    invariant @continues(old self) and @spares_the_working()
+    invariant @continues(old self)
     invariant every done in ready[..at] { is_finished(done, @plan.end()) }
 
     spec before = @plan.end()
     @move_channel(route)
     proof finished_routes_stay(@routes, before, @plan.end())
+    proof heads_on(@routes, old @plan.end(), before, @plan.end())
   }
 }
 
@@ -146,29 +152,31 @@ fn ready_routes(routes: [Route], start: Payload) -> List<Route> {
 }
 
 fn Moves.warm_amplifiers(edit self) {
-  proved require @may_warm()
-  claim are_warm(@routes, @plan.end())
+  proved require are_ready_routes_finished(@routes, @plan.start(), @plan.end())
+  claim @may_interrupt()
   claim never panics
 
   for at in 0..@routes.size {
-    invariant are_warm(@routes[..at], @plan.end()) and @may_warm()
+    invariant are_warm(@routes[..at], @plan.end())
+    invariant are_ready_routes_finished(@routes, @plan.start(), @plan.end())
 
     amplifier = @routes[at].amplifier
     spec before = @plan.end()
     if @plan.end().amplifiers[amplifier] is :off { @take_step(:warm(amplifier)) }
     proof finished_routes_stay(@routes, before, @plan.end())
+    proof heads_on(@routes, old @plan.end(), before, @plan.end())
   }
 }
 
 fn Moves.move_channels(edit self) {
-  proved require are_warm(@routes, @plan.end())
+  proved require @may_interrupt()
   claim every route in @routes { is_finished(route, @plan.end()) }
   claim never panics
   claim terminates
 
   var waiting = unfinished(@routes, @plan.end())
   while next_to_move(@plan.end(), waiting) is some(at) {
-    invariant @continues(old self)
+    invariant @continues(old self) and @may_interrupt()
     invariant every route in waiting { @routes.has(route) }
     invariant every route in @routes { waiting.has(route) or is_finished(route, @plan.end()) }
     decreases waiting.size
@@ -211,6 +219,7 @@ fn next_to_move(payload: Payload, waiting: [Route]) -> Size? {
   claim if result is some(at) { at < waiting.size } else { waiting.is_empty() }
   claim never panics
 
+  // A channel that's given up has no route, so nobody is kept waiting to put off its cut.
   served = served_paths(payload, waiting)
   waiting.find_min_by(route => {
     turns = turns_for(payload, route)
@@ -225,11 +234,8 @@ fn next_to_move(payload: Payload, waiting: [Route]) -> Size? {
 // Routes agree on the switches that they share, so no later move disturbs this channel again.
 fn Moves.move_channel(edit self, route: Route) {
   proved require @routes.has(route) and are_warm([route], @plan.end())
+  proved require @may_move(route)
   claim is_finished(route, @plan.end())
-  claim if (old self).spares_the_working() and turns_clear_of_service(route, @plan.start()) {
-    @spares_the_working()
-  }
-
   claim never panics
 
   @set_switches(route)
@@ -244,15 +250,12 @@ fn Moves.move_channel(edit self, route: Route) {
 }
 
 fn Moves.set_switches(edit self, route: Route) {
-  proved require @routes.has(route)
+  proved require @routes.has(route) and @may_move(route)
   claim are_set(route.settings, @plan.end())
-  claim if (old self).spares_the_working() and turns_clear_of_service(route, @plan.start()) {
-    @spares_the_working()
-  }
-
   claim never panics
 
-  // The switches that no customer is using turn first, which keeps the outage short.
+  // The switches that no customer is using turn first, which keeps the outage short. A channel
+  // that's given up has no route, so it doesn't count.
   served = served_paths(@plan.end(), @routes)
   turns = turns_for(@plan.end(), route)
     .sorted_by(turn => served.count(((_, path)) => path.passes(turn.switch)))
@@ -270,21 +273,20 @@ fn Moves.set_switches(edit self, route: Route) {
       (@plan.end().position_of(other.switch) == other.position) == (i < at)
     }
 
-    invariant if (old self).spares_the_working() and turns_clear_of_service(route, @plan.start()) {
-      @spares_the_working()
-    }
-
     spec before = @plan.end()
-    @make(turn)
+    proof @needed_turn_is_allowed(route, turn)
+    @turn_switch(turn)
     proof heads_on(@routes, old @plan.end(), before, @plan.end())
   }
 
   proof wanted_settings_stay(@routes, old @plan.end(), @plan.end())
 }
 
-fn Moves.make(edit self, turn: Setting) {
+// Stops the power through a switch, and turns it.
+fn Moves.turn_switch(edit self, turn: Setting) {
   proved require is_wanted(@routes, turn.switch, turn.position)
     and @plan.end().position_of(turn.switch) != turn.position
+  proved require @may_turn(turn.switch)
   claim every switch: Switch {
     @plan.end().position_of(switch)
       == if switch == turn.switch {
@@ -294,15 +296,10 @@ fn Moves.make(edit self, turn: Setting) {
       }
   }
 
-  claim if (old self).spares_the_working() and not carries_service(@plan.start(), turn.switch) {
-    @spares_the_working()
-  }
-
   claim never panics
 
   proof wanted_settings_stay(@routes, @plan.start(), @plan.end())
   prove not @plan.end().jammed.has(turn.switch)
-  proof no_bystander_passes(@routes, @plan.start(), turn)
   @cut_power(turn.switch)
   spec cut = @plan.end()
   @take_step(:turn(turn.switch, turn.position))
@@ -335,7 +332,7 @@ fn turns_for(payload: Payload, route: Route) -> List<Setting> {
   turns
 }
 
-// A channel that's given up has no route, so no other is kept waiting to put off its cut.
+// The present path of each of these routes' channels that's in service.
 fn served_paths(payload: Payload, routes: [Route]) -> List<(Size, SignalPath)> {
   routes
     .map(route => route.channel)
@@ -343,26 +340,20 @@ fn served_paths(payload: Payload, routes: [Route]) -> List<(Size, SignalPath)> {
     .map(channel => (channel, path_of(payload, channel)))
 }
 
+// Mutes each channel, or stops each amplifier, that sends power through a switch.
 fn Moves.cut_power(edit self, switch: Switch) {
   proved require switch.station < @plan.end().size()
   proved require every route in @routes {
     if are_set(route.settings, @plan.end()) { not route.uses(switch) }
   }
 
-  proved require is_clear_of_bystanders(@routes, @plan.start(), switch)
+  proved require @may_turn(switch)
   claim not @plan.end().carries_power(switch)
   claim @plan.end().input == old @plan.end().input and @plan.end().output == old @plan.end().output
-  claim if (old self).spares_the_working() and not carries_service(@plan.start(), switch) {
-    @spares_the_working()
-  }
-
   claim never panics
 
   for source in 0..@plan.end().size() {
-    invariant if (old self).spares_the_working() and not carries_service(@plan.start(), switch) {
-      @spares_the_working()
-    }
-
+    invariant @may_turn(switch)
     invariant @plan.end().input == old @plan.end().input
       and @plan.end().output == old @plan.end().output
     invariant every earlier in 0..source { not @plan.end().sends_power(earlier, switch) }
@@ -377,8 +368,7 @@ fn Moves.cut_power(edit self, switch: Switch) {
         prove are_set(route.settings, old @plan.end())
       }
 
-      proof source_is_no_bystander(@routes, @plan.start(), before, source, switch)
-      proof working_channels_are_served(@plan.start(), before)
+      proof left_alone_is_served(@plan.start(), before)
       @take_step(if switch.side is :input { :mute(source) } else { :standby(source) })
     }
 
@@ -389,15 +379,16 @@ fn Moves.cut_power(edit self, switch: Switch) {
 fn Moves.take_step(edit self, step: Step) {
   proved require @plan.end().allows(step) and is_on_the_way(@routes, @plan.end(), step)
   proved require if step is :unmute(channel) { @plan.start().drives.get(channel) is some(:on) }
-  proved require spares_bystanders(@routes, @plan.start(), step)
-  proved require if step is :warm(_) { @may_warm() }
-  claim if (old self).spares_the_working() and cuts_nobody(@plan.start(), step) {
-    @spares_the_working()
+  proved require every channel: Size {
+    if @must_leave_alone(channel) { step_leaves_alone(@plan.start(), step, channel) }
   }
 
+  proved require if step is :warm(_) { @may_warm() }
   claim does_just(step, old @plan.end(), @plan.end())
   claim never panics
 
   @plan.add(step) catch refusal { panic("a recovery's step was refused: {refusal.name}") }
   proof heads_on(@routes, @plan.start(), old @plan.end(), @plan.end())
+  proof finished_routes_stay(@routes, old @plan.end(), @plan.end())
+  proof if step is :warm(_) { leaving_all_alone_cuts_nobody(@plan) }
 }

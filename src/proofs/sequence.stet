@@ -118,156 +118,124 @@ proof fn no_detours(routes: [Route], plan: Plan) {
   }
 }
 
-// A bystander is a working channel whose switches no route needs to turn. It needn't have a route.
+// A channel is *left alone* while it keeps the signal, the amplifier and the switches that it had
+// at the start. These three say that of one state, of one step and of every state of a plan.
+
+spec fn state_leaves_alone(start: Payload, now: Payload, channel: Size) -> Bool {
+  now.drives.get(channel) is some(:on)
+    and amplifier_reached(start, channel) is some(amplifier)
+    and now.amplifiers.get(amplifier) is some(:transmitting)
+    and every switch: Switch {
+      if is_on_path(start, channel, switch) { now.position_of(switch) == start.position_of(switch) }
+    }
+}
+
+spec fn step_leaves_alone(start: Payload, step: Step, channel: Size) -> Bool {
+  match step {
+    :mute(muted) => muted != channel
+    :standby(station) => amplifier_reached(start, channel) != station
+    :turn(switch, _) => not is_on_path(start, channel, switch)
+    else => step is :warm(_) | :transmit(_) | :unmute(_)
+  }
+}
+
+spec fn plan_leaves_alone(plan: Plan, channel: Size) -> Bool {
+  every state in plan.states { state_leaves_alone(plan.start(), state, channel) }
+}
+
+// The ready channels are back and every amplifier is warm, so nobody who's cut now has to wait for
+// either.
+spec fn Moves.may_interrupt(self) -> Bool {
+  are_ready_routes_finished(@routes, @plan.start(), @plan.end()) and are_warm(@routes, @plan.end())
+}
+
+// Every working channel has to be left alone until the plan may interrupt, and a bystander always.
+spec fn Moves.must_leave_alone(self, channel: Size) -> Bool {
+  is_served(@plan.start(), channel)
+    and (not @may_interrupt() or is_bystander(@routes, @plan.start(), channel))
+}
+
+// No route needs to turn a switch on this channel's path. It needn't have a route itself.
 spec fn is_bystander(routes: [Route], start: Payload, channel: Size) -> Bool {
-  opaque
-  is_served(start, channel) and every switch: Switch, position: Position {
+  every switch: Switch, position: Position {
     if is_on_path(start, channel, switch) and is_wanted(routes, switch, position) {
       start.position_of(switch) == position
     }
   }
 }
 
-spec fn powers_bystanders(routes: [Route], start: Payload, now: Payload) -> Bool {
+spec fn Moves.may_turn(self, switch: Switch) -> Bool {
   every channel: Size {
-    if is_bystander(routes, start, channel) {
-      now.drives.get(channel) is some(:on)
-        and amplifier_reached(start, channel) is some(amplifier)
-        and now.amplifiers.get(amplifier) is some(:transmitting)
-    }
+    if @must_leave_alone(channel) { not is_on_path(@plan.start(), channel, switch) }
   }
 }
 
-spec fn spares_bystanders(routes: [Route], start: Payload, step: Step) -> Bool {
-  match step {
-    :mute(channel) => not is_bystander(routes, start, channel)
-    :standby(station) => every channel: Size {
-      if is_bystander(routes, start, channel) { amplifier_reached(start, channel) != station }
-    }
-    else => true
-  }
+spec fn Moves.may_move(self, route: Route) -> Bool {
+  @may_interrupt() or turns_clear_of_service(route, @plan.start())
 }
-
-spec fn is_clear_of_bystanders(routes: [Route], start: Payload, switch: Switch) -> Bool {
-  every channel: Size {
-    if is_bystander(routes, start, channel) { not is_on_path(start, channel, switch) }
-  }
-}
-
-proof fn no_bystander_passes(routes: [Route], start: Payload, turn: Setting) {
-  require is_wanted(routes, turn.switch, turn.position),
-    start.position_of(turn.switch) != turn.position
-  claim is_clear_of_bystanders(routes, start, turn.switch)
-}
-
-proof fn bystander_keeps_path(routes: [Route], start: Payload, now: Payload, station: Size) {
-  require now.size() == start.size(), turns_toward(routes, start, now)
-  claim if is_bystander(routes, start, station) { keeps_path(start, now, station) }
-
-  channel.path_depends_on_its_switches(start, now, station)
-}
-
-proof fn source_is_no_bystander(
-  routes: [Route],
-  start: Payload,
-  now: Payload,
-  source: Size,
-  switch: Switch,
-) {
-  require now.size() == start.size(), turns_toward(routes, start, now)
-  require is_clear_of_bystanders(routes, start, switch), now.sends_power(source, switch)
-  claim spares_bystanders(
-    routes,
-    start,
-    if switch.side is :input { Step.mute(source) } else { Step.standby(source) },
-  )
-
-  prove every station: Size {
-    if is_bystander(routes, start, station) { keeps_path(start, now, station) }
-  } by {
-    bystander_keeps_path(routes, start, now, station)
-  }
-}
-
-proof fn only_the_moved_are_cut(routes: [Route], plan: Plan) {
-  require plan.has_no_detours()
-  require every state in plan.states { powers_bystanders(routes, plan.start(), state) }
-  require every route in routes { are_set(route.settings, plan.end()) }
-  claim plan.cuts_only_whom_it_moves()
-
-  prove every station: Size {
-    if is_served(plan.start(), station) and keeps_path(plan.start(), plan.end(), station) {
-      is_bystander(routes, plan.start(), station)
-    }
-  } by {
-    channel.path_depends_on_its_switches(plan.start(), plan.end(), station)
-  }
-}
-
-// Every working channel still has its signal, its amplifier and its switches.
-spec fn leaves_the_working(start: Payload, now: Payload) -> Bool {
-  now.size() == start.size() and every channel: Size {
-    if is_served(start, channel) {
-      now.drives.get(channel) is some(:on)
-        and amplifier_reached(start, channel) is some(amplifier)
-        and now.amplifiers.get(amplifier) is some(:transmitting)
-        and every switch: Switch {
-          if is_on_path(start, channel, switch) {
-            now.position_of(switch) == start.position_of(switch)
-          }
-        }
-    }
-  }
-}
-
-// The plan's first `count` steps have left every working channel alone.
-spec fn has_cut_nobody(plan: Plan, count: Int) -> Bool {
-  every at, state in plan.states {
-    if at <= count { leaves_the_working(plan.start(), state) }
-  }
-}
-
-spec fn Moves.spares_the_working(self) -> Bool { has_cut_nobody(@plan, @plan.steps.size) }
 
 spec fn Moves.may_warm(self) -> Bool {
-  @spares_the_working() and are_ready_routes_finished(@routes, @plan.start(), @plan.end())
+  not are_warm(@routes, @plan.end())
+    and are_ready_routes_finished(@routes, @plan.start(), @plan.end())
 }
 
-spec fn cuts_nobody(start: Payload, step: Step) -> Bool {
-  match step {
-    :mute(channel) => not is_served(start, channel)
-    :standby(station) => every channel: Size {
-      if is_served(start, channel) { amplifier_reached(start, channel) != station }
-    }
-    :turn(switch, _) => not carries_service(start, switch)
-    else => step is :warm(_) | :transmit(_) | :unmute(_)
-  }
+proof fn Moves.needed_turn_is_allowed(self, route: Route, turn: Setting) {
+  require @routes.has(route), route.settings.has(turn), @may_move(route)
+  require @plan.end().position_of(turn.switch) != turn.position
+  claim @may_turn(turn.switch)
+
+  wanted_settings_stay(@routes, @plan.start(), @plan.end())
 }
 
-proof fn working_channels_are_served(start: Payload, now: Payload) {
+proof fn left_alone_is_served(start: Payload, now: Payload) {
+  require now.size() == start.size()
   claim every station: Size {
-    if leaves_the_working(start, now) and is_served(start, station) {
+    if is_served(start, station) and state_leaves_alone(start, now, station) {
       keeps_path(start, now, station) and is_served(now, station)
     }
   } by {
-    if now.size() == start.size() { channel.path_depends_on_its_switches(start, now, station) }
+    channel.path_depends_on_its_switches(start, now, station)
   }
 }
 
-proof fn warming_cuts_nobody(plan: Plan) {
-  require every at, step in plan.steps {
-    if step is :warm(_) { has_cut_nobody(plan, at + 1) }
+proof fn plan_serves_whom_it_leaves_alone(plan: Plan) {
+  claim every state in plan.states {
+    every channel: Size {
+      if is_served(plan.start(), channel) and plan_leaves_alone(plan, channel) {
+        is_served(state, channel)
+      }
+    }
+  } by {
+    left_alone_is_served(plan.start(), state)
+  }
+}
+
+proof fn leaving_all_alone_cuts_nobody(plan: Plan) {
+  require every channel: Size {
+    if is_served(plan.start(), channel) { plan_leaves_alone(plan, channel) }
   }
 
   claim plan.warms_before_it_cuts()
 
-  prove every state in plan.states {
-    every station: Size {
-      if leaves_the_working(plan.start(), state) and is_served(plan.start(), station) {
-        is_served(state, station)
-      }
+  plan_serves_whom_it_leaves_alone(plan)
+}
+
+// A working channel that ends on the path that it started on was a bystander.
+proof fn only_the_moved_are_cut(routes: [Route], plan: Plan) {
+  require every channel: Size {
+    if is_served(plan.start(), channel) and is_bystander(routes, plan.start(), channel) {
+      plan_leaves_alone(plan, channel)
     }
-  } by {
-    working_channels_are_served(plan.start(), state)
   }
+
+  require every route in routes { are_set(route.settings, plan.end()) }
+  claim plan.cuts_only_whom_it_moves()
+
+  prove every station: Size {
+    if keeps_path(plan.start(), plan.end(), station) { is_bystander(routes, plan.start(), station) }
+  } by {
+    channel.path_depends_on_its_switches(plan.start(), plan.end(), station)
+  }
+
+  plan_serves_whom_it_leaves_alone(plan)
 }
