@@ -9,9 +9,22 @@ pub fn random_payload(edit rng: random.Rng, size: Size) -> Payload {
   payload_of(List.filled_by(size, _ => if rng.below(3) == 0 { "." } else { "c" }).join(""))
 }
 
-// Tries what an operator might do by hand, wisely or not.
-pub fn meddle(edit rng: random.Rng, edit payload: Payload) {
-  station = rng.below(payload.size())
+// A step that's allowed has to be one that the model finds harmless.
+pub fn take_if_allowed(edit payload: Payload, step: Step) {
+  next = payload.after(step) else return
+  expect not is_harmful(payload, next)
+  payload = next
+}
+
+// Makes a random number of tries at what an operator might do by hand, wisely or not.
+pub fn meddle(edit rng: random.Rng, edit payload: Payload, fewer_than: Int) {
+  for _ in 0..rng.below(fewer_than) {
+    for step in random_move(edit rng, payload.size()) { take_if_allowed(edit payload, step) }
+  }
+}
+
+fn random_move(edit rng: random.Rng, size: Size) -> List<Step> {
+  station = rng.below(size)
   switch = if rng.below(2) == 0 { input(station) } else { output(station) }
   turn = Step.turn(switch, Position.all[rng.below(3)])
   choices: List<List<Step>> = [
@@ -26,11 +39,7 @@ pub fn meddle(edit rng: random.Rng, edit payload: Payload) {
     [:jam(switch)],
     [:unjam(switch)],
   ]
-  for step in choices[rng.below(choices.size)] {
-    next = payload.after(step) else continue
-    expect not is_harmful(payload, next)
-    payload = next
-  }
+  choices[rng.below(choices.size)]
 }
 
 // Stops all power, turns every switch at random, and starts whatever can be started.
@@ -45,17 +54,32 @@ pub fn tangle(edit rng: random.Rng, edit payload: Payload) {
     starts.append([:unmute(station), :transmit(station)])
   }
 
-  for step in stops + turns + starts {
-    if payload.after(step) is some(next) { payload = next }
+  for step in stops + turns + starts { take_if_allowed(edit payload, step) }
+}
+
+// Picks an amplifier so many times, and fails it unless it has failed already.
+pub fn fail_amplifiers(edit rng: random.Rng, edit payload: Payload, count: Int) {
+  for _ in 0..count {
+    station = rng.below(payload.size())
+    take_if_allowed(edit payload, :fail_amplifier(station))
   }
 }
 
-pub fn fail_one(edit rng: random.Rng, edit payload: Payload) {
-  if payload.after(:fail_amplifier(rng.below(payload.size()))) is some(next) { payload = next }
+// The same, from once to `at_most` times.
+pub fn fail_some(edit rng: random.Rng, edit payload: Payload, at_most: Int) {
+  count = 1 + rng.below(at_most)
+  fail_amplifiers(edit rng, edit payload, count)
+}
+
+// Warms about half of the cold amplifiers.
+pub fn warm_some(edit rng: random.Rng, edit payload: Payload) {
+  for station in 0..payload.size() {
+    if rng.below(2) == 0 { take_if_allowed(edit payload, :warm(station)) }
+  }
 }
 
 pub fn draw_classes(edit rng: random.Rng, edit payload: Payload) {
   for station in 0..payload.size() {
-    if payload.after(:class(station, Class.all[rng.below(3)])) is some(next) { payload = next }
+    take_if_allowed(edit payload, :class(station, Class.all[rng.below(3)]))
   }
 }

@@ -2,7 +2,9 @@
 import random
 import ./controller { Controller }
 import ./layout { Layout }
-import ./mishaps { draw_classes, fail_one, meddle, random_payload, tangle }
+import ./mishaps {
+  draw_classes, fail_amplifiers, fail_some, meddle, random_payload, take_if_allowed, tangle,
+}
 import ./model { model_power_lines }
 import ./notation { parse_step }
 import ./payload { Payload }
@@ -102,8 +104,8 @@ test "the telemetry shows just the reroutes, the outages and the length that wer
   var rng = random.new(3), outages = 0
   for _ in 0..150 {
     var payload = random_payload(edit rng, 2 + rng.below(14))
-    for _ in 0..rng.below(payload.size()) { meddle(edit rng, edit payload) }
-    for _ in 0..=rng.below(3) { fail_one(edit rng, edit payload) }
+    meddle(edit rng, edit payload, fewer_than: payload.size())
+    fail_some(edit rng, edit payload, at_most: 3)
 
     var operator = operator_of(payload, tick * rng.below(4))
     for _ in 0..3 {
@@ -129,8 +131,8 @@ test "the telemetry shows just what a preemption previewed, and the recovery aft
   for _ in 0..150 {
     var payload = random_payload(edit rng, 2 + rng.below(14))
     draw_classes(edit rng, edit payload)
-    for _ in 0..rng.below(payload.size()) { meddle(edit rng, edit payload) }
-    for _ in 0..=payload.size() / 2 { fail_one(edit rng, edit payload) }
+    meddle(edit rng, edit payload, fewer_than: payload.size())
+    fail_amplifiers(edit rng, edit payload, count: payload.size() / 2 + 1)
 
     var operator = operator_of(payload, tick * rng.below(4))
     given_up += operator.ask("arm preempt").count(line => line.has("indefinitely"))
@@ -147,7 +149,7 @@ test "the telemetry shows just what a move home previewed" {
   var rng = random.new(10), outages = 0
   for _ in 0..100 {
     var payload = random_payload(edit rng, 2 + rng.below(14))
-    for _ in 0..rng.below(payload.size()) { meddle(edit rng, edit payload) }
+    meddle(edit rng, edit payload, fewer_than: payload.size())
 
     var operator = operator_of(payload, tick * rng.below(4))
     failed = 1 + rng.below(payload.size())
@@ -180,7 +182,7 @@ test "a blocked move home names just what has to be stopped, and other refusals 
   for round in 0..1500 {
     var payload = random_payload(edit rng, 2 + round % 11)
     if round % 4 == 0 { tangle(edit rng, edit payload) }
-    for _ in 0..rng.below(30 * payload.size()) { meddle(edit rng, edit payload) }
+    meddle(edit rng, edit payload, fewer_than: 30 * payload.size())
 
     var operator = operator_of(payload, tick)
     for channel in 0..payload.size() {
@@ -229,8 +231,8 @@ test "a muted channel that's rerouted has a strand line just if unmuting it does
     var payload = random_payload(edit rng, 2 + round % 7)
     draw_classes(edit rng, edit payload)
     if round % 2 == 0 { tangle(edit rng, edit payload) }
-    for _ in 0..rng.below(4 * payload.size()) { meddle(edit rng, edit payload) }
-    if payload.after(:mute(rng.below(payload.size()))) is some(next) { payload = next }
+    meddle(edit rng, edit payload, fewer_than: 4 * payload.size())
+    take_if_allowed(edit payload, :mute(rng.below(payload.size())))
 
     station = 1 + rng.below(payload.size())
     for order in ["recover", "preempt", "home C{station}", "turn I{station} up"] {

@@ -3,7 +3,7 @@ import random
 import ./channel { channels_of }
 import ./home { plan_home }
 import ./layout { Layout, default_layout }
-import ./mishaps { draw_classes, fail_one, meddle, random_payload }
+import ./mishaps { draw_classes, fail_amplifiers, fail_some, meddle, random_payload, warm_some }
 import ./model {
   Score, best_score, best_score_by_paths, in_class, is_harmful, is_muted_and_unfit, model_home,
   model_path, model_ready, model_serves, working_paths,
@@ -138,8 +138,8 @@ test "on a small ring in any state, no setting of the switches beats a recovery"
   for round in 0..1200 {
     var payload = random_payload(edit rng, 2 + round % 4)
     for _ in 0..3 {
-      for _ in 0..rng.below(6) { meddle(edit rng, edit payload) }
-      fail_one(edit rng, edit payload)
+      meddle(edit rng, edit payload, fewer_than: 6)
+      fail_amplifiers(edit rng, edit payload, count: 1)
       only: Size? = if rng.below(4) == 0 { rng.below(payload.size()) } else { none }
       lost = lost_in(payload, only)
       best = best_score(payload, lost, is_mirrored: false)
@@ -158,7 +158,7 @@ test "on a ring too large for a route to go around, no setting beats a recovery"
   for _ in 0..150 {
     var payload = random_payload(edit rng, 9)
     for _ in 0..3 {
-      for _ in 0..=rng.below(2) { fail_one(edit rng, edit payload) }
+      fail_some(edit rng, edit payload, at_most: 2)
       lost = lost_in(payload, none)
       best = best_score(payload, lost, is_mirrored: true)
       expect recover(edit payload, none, lost) == best
@@ -199,8 +199,8 @@ test "on 6 to 16 stations, with jammed and unalike switches, nothing beats a rec
     }
 
     for _ in 0..3 {
-      for _ in 0..rng.below(12) { meddle(edit rng, edit payload) }
-      for _ in 0..=rng.below(2) { fail_one(edit rng, edit payload) }
+      meddle(edit rng, edit payload, fewer_than: 12)
+      fail_some(edit rng, edit payload, at_most: 2)
       is_awkward = not payload.jammed.is_empty() and payload.input != payload.output
       only: Size? = if rng.below(4) == 0 { rng.below(payload.size()) } else { none }
       lost = lost_in(payload, only)
@@ -220,8 +220,8 @@ test "with any classes, on up to 12 stations in any state, nothing beats a recov
     var payload = random_payload(edit rng, 2 + round % 11)
     for _ in 0..3 {
       draw_classes(edit rng, edit payload)
-      for _ in 0..rng.below(6) { meddle(edit rng, edit payload) }
-      for _ in 0..=rng.below(2) { fail_one(edit rng, edit payload) }
+      meddle(edit rng, edit payload, fewer_than: 6)
+      fail_some(edit rng, edit payload, at_most: 2)
       only: Size? = if rng.below(4) == 0 { rng.below(payload.size()) } else { none }
       lost = lost_in(payload, only)
       best = best_score_by_paths(payload, lost)
@@ -246,8 +246,8 @@ test "with any classes, on up to 10 stations in any state, nothing beats a preem
     var payload = random_payload(edit rng, 2 + round % 9)
     for _ in 0..3 {
       draw_classes(edit rng, edit payload)
-      for _ in 0..rng.below(6) { meddle(edit rng, edit payload) }
-      for _ in 0..=rng.below(2) { fail_one(edit rng, edit payload) }
+      meddle(edit rng, edit payload, fewer_than: 6)
+      fail_some(edit rng, edit payload, at_most: 2)
       only: Size? = if rng.below(4) == 0 { rng.below(payload.size()) } else { none }
       lost = protected_lost_in(payload, only)
       best = best_score_by_paths(payload, lost, may_preempt: true)
@@ -273,7 +273,7 @@ test "on the default ring, with contracts, nothing beats the recoveries from fiv
     for channel in channels[..4] { payload.apply(:class(channel, :protected)) }
     for channel in channels[4..7] { payload.apply(:class(channel, :preemptible)) }
     for _ in 0..5 {
-      fail_one(edit rng, edit payload)
+      fail_amplifiers(edit rng, edit payload, count: 1)
       for may_preempt in [false, true] {
         lost = if may_preempt { protected_lost_in(payload, none) } else { lost_in(payload, none) }
         if lost.is_empty() { continue }
@@ -294,8 +294,8 @@ test "on a ring of any size, a preemption is safe, matches its preview and leave
   var payload = random_payload(edit rng, 2 + rng.below(63))
   for _ in 0..2 {
     draw_classes(edit rng, edit payload)
-    for _ in 0..rng.below(payload.size()) { meddle(edit rng, edit payload) }
-    for _ in 0..=rng.below(payload.size()) { fail_one(edit rng, edit payload) }
+    meddle(edit rng, edit payload, fewer_than: payload.size())
+    fail_some(edit rng, edit payload, at_most: payload.size())
     _ = recover(edit payload, none, protected_lost_in(payload, none), may_preempt: true)
     lost = protected_lost_in(payload, none)
     expect recover(edit payload, none, lost, may_preempt: true).still_lost() == lost.size
@@ -309,8 +309,8 @@ test "on a ring of any size, a recovery is safe, matches its preview and leaves 
   var payload = random_payload(edit rng, 2 + rng.below(63))
   for round in 0..4 {
     if round >= 2 { draw_classes(edit rng, edit payload) }
-    for _ in 0..rng.below(payload.size()) { meddle(edit rng, edit payload) }
-    for _ in 0..=rng.below(3) { fail_one(edit rng, edit payload) }
+    meddle(edit rng, edit payload, fewer_than: payload.size())
+    fail_some(edit rng, edit payload, at_most: 3)
     _ = recover(edit payload, none, lost_in(payload, none))
     lost = lost_in(payload, none)
     expect recover(edit payload, none, lost).still_lost() == lost.size
@@ -323,12 +323,9 @@ test "with some spares warm and some cold, the ready channels come back first" {
   for round in 0..800 {
     var payload = random_payload(edit rng, 4 + round % 17)
     draw_classes(edit rng, edit payload)
-    for _ in 0..rng.below(payload.size()) { meddle(edit rng, edit payload) }
-    for station in 0..payload.size() {
-      if rng.below(2) == 0 and payload.after(:warm(station)) is some(next) { payload = next }
-    }
-
-    for _ in 0..=payload.size() / 2 { fail_one(edit rng, edit payload) }
+    meddle(edit rng, edit payload, fewer_than: payload.size())
+    warm_some(edit rng, edit payload)
+    fail_amplifiers(edit rng, edit payload, count: payload.size() / 2 + 1)
     may_preempt = round % 2 == 0
     lost = if may_preempt { protected_lost_in(payload, none) } else { lost_in(payload, none) }
     was = copy payload
@@ -367,9 +364,9 @@ test "on up to 16 stations in any state, home does what the model does" {
   for round in 0..900 {
     var payload = random_payload(edit rng, 2 + round % 15)
     for _ in 0..3 {
-      for _ in 0..=rng.below(2) { fail_one(edit rng, edit payload) }
+      fail_some(edit rng, edit payload, at_most: 2)
       _ = recover(edit payload, none, lost_in(payload, none))
-      for _ in 0..rng.below(4 * payload.size()) { meddle(edit rng, edit payload) }
+      meddle(edit rng, edit payload, fewer_than: 4 * payload.size())
       for _ in 0..payload.size() {
         outcomes.increment(send_home(edit payload, rng.below(payload.size() + 1)))
       }
