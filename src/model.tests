@@ -1,6 +1,7 @@
 // A slow, plain model of the payload, written from README.md. It reads a Payload's fields, and
 // calls none of the program's code.
 import ./payload { Class, Payload, Refusal, Side, Step, Switch }
+import ./recovery { Goal }
 import ./ring { Position }
 
 // A switch's ports are numbered 0 (outer), 1 (above), 2 (amplifier) and 3 (below).
@@ -253,17 +254,29 @@ pub fn in_class(payload: Payload, channels: [Int], class: Class) -> Int {
   channels.count(channel => payload.classes[channel] == class)
 }
 
+pub fn stations_where(payload: Payload, test: fn(Int) -> Bool) -> List<Int> {
+  List.filled_by(payload.drives.size, station => Int(station)).filter(station => test(station))
+}
+
+// The lost channels that a goal asks for.
+pub fn model_lost(payload: Payload, goal: Goal) -> List<Int> {
+  stations_where(payload, channel => {
+    payload.drives[channel] is :on
+      and not model_serves(payload, channel)
+      and (goal.only is none or goal.only == channel)
+      and (not goal.may_preempt or payload.classes[channel] is :protected)
+  })
+}
+
 pub fn working_paths(payload: Payload) -> List<(Int, ModelPath)> {
-  List
-    .filled_by(payload.drives.size, station => Int(station))
-    .filter(channel => model_serves(payload, channel))
+  stations_where(payload, channel => model_serves(payload, channel))
     .map(channel => (channel, model_path(payload.input, payload.output, channel)))
 }
 
 // The ready channels of a recovery that leads from `was` to `now`, in the order of their return.
-pub fn model_ready(was: Payload, now: Payload, asked_for: [Int]) -> List<Int> {
+pub fn model_ready(was: Payload, now: Payload, goal: Goal) -> List<Int> {
   working = working_paths(was)
-  ready = asked_for.filter(channel => {
+  ready = model_lost(was, goal).filter(channel => {
     path = model_path(now.input, now.output, channel)
     inputs = path.input.stations.filter(at => was.input[at] != now.input[at])
     outputs = path.output.stations.filter(at => was.output[at] != now.output[at])
@@ -333,12 +346,8 @@ fn score(
 
 // The best that any setting of the switches does for the lost channels. With `is_mirrored`, it
 // tries only those in which the two rings are set alike, which lets it handle a larger payload.
-pub fn best_score(
-  payload: Payload,
-  lost: [Int],
-  is_mirrored: Bool,
-  may_preempt: Bool = false,
-) -> Score {
+pub fn best_score(payload: Payload, goal: Goal, is_mirrored: Bool) -> Score {
+  (lost, may_preempt) = (model_lost(payload, goal), goal.may_preempt)
   working = working_paths(payload)
   jammed_inputs = payload.jammed.filter(it => it.side is :input).map(it => Int(it.station))
   jammed_outputs = payload.jammed.filter(it => it.side is :output).map(it => Int(it.station))
@@ -361,7 +370,8 @@ pub fn best_score(
 
 // The same as `best_score`, but it turns only switches that a served channel passes, since turning
 // any other gains nothing. It tries every combination of the channels' paths.
-pub fn best_score_by_paths(payload: Payload, lost: [Int], may_preempt: Bool = false) -> Score {
+pub fn best_score_by_paths(payload: Payload, goal: Goal) -> Score {
+  (lost, may_preempt) = (model_lost(payload, goal), goal.may_preempt)
   working = working_paths(payload)
   open: Partial = List.filled(payload.input.size, none)
   var settings: List<(Partial, Partial)> = [(open, open)]

@@ -6,7 +6,7 @@ import ./layout { Layout, default_layout }
 import ./mishaps { draw_classes, fail_amplifiers, fail_some, meddle, random_payload, warm_some }
 import ./model {
   Score, best_score, best_score_by_paths, in_class, is_harmful, is_muted_and_unfit, model_home,
-  model_path, model_ready, model_serves, working_paths,
+  model_lost, model_path, model_ready, model_serves, stations_where, working_paths,
 }
 import ./order { Order }
 import ./payload { Payload }
@@ -14,9 +14,7 @@ import ./plan { Plan }
 import ./preview { preview_lines }
 import ./recovery { Goal, plan_recovery }
 
-fn stations_where(payload: Payload, test: fn(Int) -> Bool) -> List<Int> {
-  List.filled_by(payload.size(), station => Int(station)).filter(station => test(station))
-}
+const preempt = Goal { may_preempt: true }
 
 // The channels that a preview's lines of one kind name.
 fn named(preview: [Text], kind: Str) -> List<Int> {
@@ -43,7 +41,8 @@ fn check_plan(plan: Plan, order: Order) {
   layout = Layout { customers: List.filled(start.size(), "Ann") }
   preview = preview_lines(layout, order, plan, 1h)
   expect named(preview, "reroute") == moved and named(preview, "interrupt") == cut
-  expect named(preview, "dark") == if order is :recover(_) { lost_in(plan.end(), none) } else { [] }
+  expect named(preview, "dark")
+    == if order is :recover(_) { model_lost(plan.end(), Goal {}) } else { [] }
 
   expect named(preview, "strand")
     == moved.filter(channel => is_muted_and_unfit(plan.end(), channel))
@@ -82,8 +81,8 @@ fn check_plan(plan: Plan, order: Order) {
 
 // The ready channels come back one by one, before any warmup and before anyone else's service
 // changes, and they stay back.
-fn check_ready_channels(plan: Plan, asked_for: [Int]) {
-  ready = model_ready(plan.start(), plan.end(), asked_for)
+fn check_ready_channels(plan: Plan, goal: Goal) {
+  ready = model_ready(plan.start(), plan.end(), goal)
   var back = 0
   for at, step in plan.steps {
     (was, now) = (plan.states[at], plan.states[at + 1])
@@ -97,39 +96,61 @@ fn check_ready_channels(plan: Plan, asked_for: [Int]) {
   }
 }
 
-// Recovers if it can, and returns how well that went.
-fn recover(edit payload: Payload, only: Size?, lost: [Int], may_preempt: Bool = false) -> Score {
-  goal = Goal { only, may_preempt }
+// Carries out a recovery, and checks its plan against the model. Returns that plan, which has no
+// steps if the recovery was refused.
+fn recover(edit payload: Payload, goal: Goal) -> Plan {
   plan = plan_recovery(payload, goal) catch _ { Plan(payload) }
   check_plan(plan, :recover(goal))
-  check_ready_channels(plan, lost)
+  check_ready_channels(plan, goal)
   payload = plan.end()
-  served = working_paths(payload)
+  plan
+}
+
+fn score_of(plan: Plan, goal: Goal) -> Score {
+  end = plan.end()
+  lost = model_lost(plan.start(), goal)
+  served = working_paths(end)
     .filter(((channel, _)) => { lost.has(channel) or model_serves(plan.start(), channel) })
 
-  still_lost = lost.filter(channel => not model_serves(payload, channel))
+  still_lost = lost.filter(channel => not model_serves(end, channel))
   cut = plan.interrupted().map(channel => Int(channel))
-  disturbed = cut.filter(channel => model_serves(payload, channel))
+  disturbed = cut.filter(channel => model_serves(end, channel))
   Score {
-    protected_still_lost: in_class(payload, still_lost, :protected),
-    standard_still_lost: in_class(payload, still_lost, :standard),
-    preemptible_still_lost: in_class(payload, still_lost, :preemptible),
+    protected_still_lost: in_class(end, still_lost, :protected),
+    standard_still_lost: in_class(end, still_lost, :standard),
+    preemptible_still_lost: in_class(end, still_lost, :preemptible),
     given_up: cut.size - disturbed.size,
     disturbed: disturbed.size,
-    protected_disturbed: in_class(payload, disturbed, :protected),
-    standard_disturbed: in_class(payload, disturbed, :standard),
+    protected_disturbed: in_class(end, disturbed, :protected),
+    standard_disturbed: in_class(end, disturbed, :standard),
     cold_amplifiers: plan.steps.count(step => step is :warm(_)),
     turns: plan.steps.count(step => step is :turn(_, _)),
     loss: served.sum(((_, path)) => path.hundredths()),
   }
 }
 
-fn lost_in(payload: Payload, only: Size?) -> List<Int> {
-  stations_where(payload, channel => {
-    payload.drives[channel] is :on
-      and not model_serves(payload, channel)
-      and (only is none or only == channel)
-  })
+// Recovers, and expects that no combination of the channels' paths does better. On a ring of up to
+// `max_exhaustive_size` stations, no setting of the switches may either. Returns the score.
+fn expect_best_recovery(edit payload: Payload, goal: Goal, max_exhaustive_size: Int = 0) -> Score {
+  best = best_score_by_paths(payload, goal)
+  if payload.size() <= max_exhaustive_size {
+    expect best_score(payload, goal, is_mirrored: false) == best
+  }
+
+  expect score_of(recover(edit payload, goal), goal) == best
+  best
+}
+
+// Recovers, and expects that the same order again brings back nobody.
+fn expect_complete_recovery(edit payload: Payload, goal: Goal) {
+  _ = recover(edit payload, goal)
+  lost = model_lost(payload, goal)
+  expect score_of(recover(edit payload, goal), goal).still_lost() == lost.size
+}
+
+// One goal in four names a station, which may have no channel or one that isn't lost.
+fn random_goal(edit rng: random.Rng, payload: Payload, may_preempt: Bool = false) -> Goal {
+  Goal { only: if rng.below(4) == 0 { rng.below(payload.size()) } else { none }, may_preempt }
 }
 
 test "on a small ring in any state, no setting of the switches beats a recovery" {
@@ -140,11 +161,8 @@ test "on a small ring in any state, no setting of the switches beats a recovery"
     for _ in 0..3 {
       meddle(edit rng, edit payload, fewer_than: 6)
       fail_amplifiers(edit rng, edit payload, count: 1)
-      only: Size? = if rng.below(4) == 0 { rng.below(payload.size()) } else { none }
-      lost = lost_in(payload, only)
-      best = best_score(payload, lost, is_mirrored: false)
-      expect best_score_by_paths(payload, lost) == best
-      expect recover(edit payload, only, lost) == best
+      goal = random_goal(edit rng, payload)
+      best = expect_best_recovery(edit payload, goal, max_exhaustive_size: 5)
       if best.disturbed > 0 { shuffles += 1 }
     }
   }
@@ -159,9 +177,8 @@ test "on a ring too large for a route to go around, no setting beats a recovery"
     var payload = random_payload(edit rng, 9)
     for _ in 0..3 {
       fail_some(edit rng, edit payload, at_most: 2)
-      lost = lost_in(payload, none)
-      best = best_score(payload, lost, is_mirrored: true)
-      expect recover(edit payload, none, lost) == best
+      best = best_score(payload, Goal {}, is_mirrored: true)
+      expect score_of(recover(edit payload, Goal {}), Goal {}) == best
       if best.disturbed > 0 { shuffles += 1 }
     }
   }
@@ -180,9 +197,7 @@ test "on the default ring, nothing beats the recovery from any three failures or
       for first in 0..=second {
         var payload = default_payload()
         for station in Set.of([first, second, third]) { payload.apply(:fail_amplifier(station)) }
-        lost = lost_in(payload, none)
-        best = best_score_by_paths(payload, lost)
-        expect recover(edit payload, none, lost) == best
+        _ = expect_best_recovery(edit payload, Goal {})
       }
     }
   }
@@ -202,10 +217,8 @@ test "on 6 to 16 stations, with jammed and unalike switches, nothing beats a rec
       meddle(edit rng, edit payload, fewer_than: 12)
       fail_some(edit rng, edit payload, at_most: 2)
       is_awkward = not payload.jammed.is_empty() and payload.input != payload.output
-      only: Size? = if rng.below(4) == 0 { rng.below(payload.size()) } else { none }
-      lost = lost_in(payload, only)
-      best = best_score_by_paths(payload, lost)
-      expect recover(edit payload, only, lost) == best
+      goal = random_goal(edit rng, payload)
+      best = expect_best_recovery(edit payload, goal)
       if is_awkward and best.disturbed > 0 { awkward_shuffles += 1 }
     }
   }
@@ -222,21 +235,15 @@ test "with any classes, on up to 12 stations in any state, nothing beats a recov
       draw_classes(edit rng, edit payload)
       meddle(edit rng, edit payload, fewer_than: 6)
       fail_some(edit rng, edit payload, at_most: 2)
-      only: Size? = if rng.below(4) == 0 { rng.below(payload.size()) } else { none }
-      lost = lost_in(payload, only)
-      best = best_score_by_paths(payload, lost)
-      if payload.size() <= 4 { expect best_score(payload, lost, is_mirrored: false) == best }
-      expect recover(edit payload, only, lost) == best
+      goal = random_goal(edit rng, payload)
+      lost = model_lost(payload, goal)
+      best = expect_best_recovery(edit payload, goal, max_exhaustive_size: 4)
       if best.disturbed > 0 { shuffles += 1 }
       if 0 < best.still_lost() < lost.size { shortages += 1 }
     }
   }
 
   expect shuffles >= 30 and shortages >= 100
-}
-
-fn protected_lost_in(payload: Payload, only: Size?) -> List<Int> {
-  lost_in(payload, only).filter(channel => payload.classes[channel] is :protected)
 }
 
 test "with any classes, on up to 10 stations in any state, nothing beats a preemption" {
@@ -248,14 +255,8 @@ test "with any classes, on up to 10 stations in any state, nothing beats a preem
       draw_classes(edit rng, edit payload)
       meddle(edit rng, edit payload, fewer_than: 6)
       fail_some(edit rng, edit payload, at_most: 2)
-      only: Size? = if rng.below(4) == 0 { rng.below(payload.size()) } else { none }
-      lost = protected_lost_in(payload, only)
-      best = best_score_by_paths(payload, lost, may_preempt: true)
-      if payload.size() <= 4 {
-        expect best_score(payload, lost, is_mirrored: false, may_preempt: true) == best
-      }
-
-      expect recover(edit payload, only, lost, may_preempt: true) == best
+      goal = random_goal(edit rng, payload, may_preempt: true)
+      best = expect_best_recovery(edit payload, goal, max_exhaustive_size: 4)
       if best.given_up > 0 { preemptions += 1 }
       if best.given_up > 0 and best.disturbed > 0 { shuffles += 1 }
     }
@@ -274,11 +275,9 @@ test "on the default ring, with contracts, nothing beats the recoveries from fiv
     for channel in channels[4..7] { payload.apply(:class(channel, :preemptible)) }
     for _ in 0..5 {
       fail_amplifiers(edit rng, edit payload, count: 1)
-      for may_preempt in [false, true] {
-        lost = if may_preempt { protected_lost_in(payload, none) } else { lost_in(payload, none) }
-        if lost.is_empty() { continue }
-        best = best_score_by_paths(payload, lost, may_preempt)
-        expect recover(edit payload, none, lost, may_preempt) == best
+      for goal in [Goal {}, preempt] {
+        if model_lost(payload, goal).is_empty() { continue }
+        best = expect_best_recovery(edit payload, goal)
         if best.given_up > 0 { preemptions += 1 }
       }
     }
@@ -296,9 +295,7 @@ test "on a ring of any size, a preemption is safe, matches its preview and leave
     draw_classes(edit rng, edit payload)
     meddle(edit rng, edit payload, fewer_than: payload.size())
     fail_some(edit rng, edit payload, at_most: payload.size())
-    _ = recover(edit payload, none, protected_lost_in(payload, none), may_preempt: true)
-    lost = protected_lost_in(payload, none)
-    expect recover(edit payload, none, lost, may_preempt: true).still_lost() == lost.size
+    expect_complete_recovery(edit payload, preempt)
   }
 }
 
@@ -311,9 +308,7 @@ test "on a ring of any size, a recovery is safe, matches its preview and leaves 
     if round >= 2 { draw_classes(edit rng, edit payload) }
     meddle(edit rng, edit payload, fewer_than: payload.size())
     fail_some(edit rng, edit payload, at_most: 3)
-    _ = recover(edit payload, none, lost_in(payload, none))
-    lost = lost_in(payload, none)
-    expect recover(edit payload, none, lost).still_lost() == lost.size
+    expect_complete_recovery(edit payload, Goal {})
   }
 }
 
@@ -326,11 +321,10 @@ test "with some spares warm and some cold, the ready channels come back first" {
     meddle(edit rng, edit payload, fewer_than: payload.size())
     warm_some(edit rng, edit payload)
     fail_amplifiers(edit rng, edit payload, count: payload.size() / 2 + 1)
-    may_preempt = round % 2 == 0
-    lost = if may_preempt { protected_lost_in(payload, none) } else { lost_in(payload, none) }
-    was = copy payload
-    score = recover(edit payload, none, lost, may_preempt)
-    ready = model_ready(was, payload, lost)
+    goal = Goal { may_preempt: round % 2 == 0 }
+    plan = recover(edit payload, goal)
+    score = score_of(plan, goal)
+    ready = model_ready(plan.start(), plan.end(), goal)
     if ready.is_empty() { continue }
     if score.cold_amplifiers > 0 { warmups += 1 }
     if score.disturbed > 0 { shuffles += 1 }
@@ -365,7 +359,7 @@ test "on up to 16 stations in any state, home does what the model does" {
     var payload = random_payload(edit rng, 2 + round % 15)
     for _ in 0..3 {
       fail_some(edit rng, edit payload, at_most: 2)
-      _ = recover(edit payload, none, lost_in(payload, none))
+      _ = recover(edit payload, Goal {})
       meddle(edit rng, edit payload, fewer_than: 4 * payload.size())
       for _ in 0..payload.size() {
         outcomes.increment(send_home(edit payload, rng.below(payload.size() + 1)))
