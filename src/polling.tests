@@ -1,26 +1,7 @@
 // Holds a preview to its word, as an operator could: by executing it and polling the telemetry.
 import random
-import ./controller { Controller }
-import ./layout { Layout }
-import ./mishaps {
-  draw_classes, fail_amplifiers, fail_some, meddle, random_payload, take_if_allowed, tangle,
-}
-import ./model { model_power_lines }
-import ./notation { parse_step }
-import ./payload { Payload }
-import ./plan { Warmup }
-import ./protocol { answer }
-
-// Every step takes a whole number of these.
-const tick = 100ms
-
-type Operator { layout: Layout, controller: Controller, now: MonotonicTime }
-
-// The reply's lines, each as its words.
-fn Operator.ask(edit self, request: Str) -> List<List<Text>> {
-  reply = answer(@layout, edit @controller, "1 {request}", @now) else panic("no reply")
-  reply.lines().map(line => line.words().map(word => "{word}"))
-}
+import ./mishaps { draw_classes, fail_amplifiers, fail_some, meddle, random_payload }
+import ./operator { Operator, operator_of, tick }
 
 // What the telemetry shows of one channel.
 data Sighting { channel: Text, is_served: Bool, is_muted: Bool, switches: List<List<Text>> }
@@ -90,15 +71,6 @@ fn Operator.check_order(edit self, order: Str) -> Int {
   interrupted.count(((_, outage)) => outage != "indefinitely")
 }
 
-fn operator_of(payload: Payload, warmup: Warmup) -> Operator {
-  customers = payload.drives.map(drive => if drive is :no_channel { "spare" } else { "Ann" })
-  Operator {
-    layout: Layout.parse(customers.join(",")) else panic("a bad layout"),
-    controller: Controller(payload, warmup, 100),
-    now: MonotonicTime.distant_past(),
-  }
-}
-
 test "the telemetry shows just the reroutes, the outages and the length that were previewed" {
   set_time_limit(120s)
   var rng = random.new(3), outages = 0
@@ -161,99 +133,4 @@ test "the telemetry shows just what a move home previewed" {
   }
 
   expect outages >= 30
-}
-
-// Stops the sources that these `power` lines name, and returns what `order` then gets: "armed", or
-// the reason for its refusal.
-fn verdict_after_stopping(payload: Payload, lines: [List<Text>], order: Str) -> Text {
-  var stopped = copy payload
-  for line in lines {
-    verb = if line[2].starts_with("C") { "mute" } else { "standby" }
-    stopped.apply(parse_step([verb, line[2]]) else panic("not a source: {line[2]}"))
-  }
-
-  var operator = operator_of(stopped, tick)
-  operator.ask(order)[0][2]
-}
-
-test "a blocked move home names just what has to be stopped, and other refusals are one line" {
-  set_time_limit(120s)
-  var rng = random.new(12), blocked = 0, by_both = 0, by_two_channels = 0, then_jammed = 0
-  for round in 0..1500 {
-    var payload = random_payload(edit rng, 2 + round % 11)
-    if round % 4 == 0 { tangle(edit rng, edit payload) }
-    meddle(edit rng, edit payload, fewer_than: 30 * payload.size())
-
-    var operator = operator_of(payload, tick)
-    for channel in 0..payload.size() {
-      for order in ["turn I{channel + 1} straight", "turn O{channel + 1} straight"] {
-        reply = operator.ask("arm {order}")
-        expect reply[0][0] == "ok" or reply.size == 1
-      }
-
-      order = "arm home C{channel + 1}"
-      reply = operator.ask(order)
-      if reply[0][2] != "switch-powered" {
-        expect reply[0][0] == "ok" or reply.size == 1
-        continue
-      }
-
-      lines = reply[1..]
-      verdict = verdict_after_stopping(payload, lines, order)
-      expect verdict is "armed" | "switch-jammed"
-      for spared in lines {
-        rest = lines.filter(line => line != spared)
-        expect verdict_after_stopping(payload, rest, order) != "armed"
-      }
-
-      expect lines.map(line => line.join(" ")) == model_power_lines(payload, channel)
-      blocked += 1
-      channels = lines.count(line => line[2].starts_with("C"))
-      if 0 < channels < lines.size { by_both += 1 }
-      if channels > 1 { by_two_channels += 1 }
-      if verdict == "switch-jammed" { then_jammed += 1 }
-    }
-  }
-
-  expect blocked >= 200 and by_both >= 10 and by_two_channels >= 10 and then_jammed >= 10
-}
-
-// Whether a muted channel is in service once it's unmuted.
-fn serves_if_unmuted(payload: Payload, channel: Str) -> Bool {
-  var operator = operator_of(payload, tick)
-  operator.ask("arm unmute {channel}")[1] is [_, before, _, after, ..] and before != after
-}
-
-test "a muted channel that's rerouted has a strand line just if unmuting it doesn't bring it back" {
-  set_time_limit(120s)
-  var rng = random.new(13), outcomes = Map<(Text, Bool), Int>()
-  for round in 0..2500 {
-    var payload = random_payload(edit rng, 2 + round % 7)
-    draw_classes(edit rng, edit payload)
-    if round % 2 == 0 { tangle(edit rng, edit payload) }
-    meddle(edit rng, edit payload, fewer_than: 4 * payload.size())
-    take_if_allowed(edit payload, :mute(rng.below(payload.size())))
-
-    station = 1 + rng.below(payload.size())
-    for order in ["recover", "preempt", "home C{station}", "turn I{station} up"] {
-      var operator = operator_of(payload, tick)
-      preview = operator.ask("arm {order}")
-      if preview[0][0] == "error" { continue }
-      _ = operator.ask("execute {preview[0][3]}")
-      operator.now += 1h
-      _ = operator.ask("status")
-
-      var stranded = List<List<Text>>()
-      for line in preview.filter(line => line[0] == "reroute" and line.has("muted")) {
-        is_out = not serves_if_unmuted(operator.controller.payload, line[1])
-        if is_out and not order.starts_with("turn") { stranded.push(["strand", line[1], line[2]]) }
-        outcomes.increment((order.cut(' ').0, is_out))
-      }
-
-      expect preview.filter(line => line[0] == "strand") == stranded
-    }
-  }
-
-  // Each of the four orders has left some muted channels able to serve, and some not.
-  expect outcomes.size == 8
 }
