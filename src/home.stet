@@ -6,6 +6,12 @@ import ./payload { Payload, Refusal, Side, Switch }
 import ./plan { Plan }
 import ./ring { Position }
 
+// A source of power in a switch: a channel in an input switch, or an amplifier in an output switch.
+pub data Obstacle { switch: Switch, source: Size }
+
+// A move home is refused until an operator has stopped all of these.
+pub data Blocked { obstacles: List<Obstacle> }
+
 pub spec fn can_go_home(payload: Payload, channel: Size) -> Bool {
   payload.drives.get(channel) is some(:on)
     and payload.amplifiers.get(channel) is not some(:failed)
@@ -81,11 +87,15 @@ spec fn leaves_the_rest(was: Payload, now: Payload, channel: Size) -> Bool {
 
 // It stops only the channel's signal, the amplifier that it reaches and its own. So if a switch
 // that has to turn carries any other power, or is jammed, the interlocks refuse the whole plan.
-pub fn plan_home(payload: Payload, channel: Size) -> Plan fails Refusal {
+pub fn plan_home(payload: Payload, channel: Size) -> Plan fails Refusal | Blocked {
   claim if succeeds { result.start() == payload and result.has_no_detours() }
   claim if succeeds { is_homecoming(result, channel) }
   claim succeeds == can_go_home(payload, channel)
-  claim if fails :switch_powered { is_blocked(payload, channel) }
+  claim never fails Refusal.switch_powered
+  claim if fails Blocked { obstacles } {
+    is_blocked(payload, channel) and obstacles == obstacles_to(payload, channel)
+  }
+
   claim never panics
   claim terminates
 
@@ -120,13 +130,31 @@ pub fn plan_home(payload: Payload, channel: Size) -> Plan fails Refusal {
   plan
 }
 
-fn straighten(edit plan: Plan, switch: Switch) fails Refusal {
-  if plan.end().position(switch) is not :straight { plan.add(:turn(switch, :straight)) }
+fn straighten(edit plan: Plan, switch: Switch) fails Refusal | Blocked {
+  if plan.end().position(switch) is :straight { return }
+  plan.add(:turn(switch, :straight)) catch :switch_powered {
+    fail Blocked { obstacles: obstacles_to(plan.start(), switch.station) }
+  }
 }
 
-// The channels, or for an output switch the amplifiers, that an operator has to stop before this
-// switch's channel can go home. The lowest comes first.
-pub fn sources_in_the_way(payload: Payload, switch: Switch) -> List<Size> {
+// What an operator has to stop before a channel can go home. The channels come first.
+pub fn obstacles_to(payload: Payload, channel: Size) -> List<Obstacle> {
+  claim every obstacle: Obstacle {
+    result.has(obstacle)
+      == (obstacle.switch.station == channel
+        and is_in_the_way(payload, obstacle.source, obstacle.switch))
+  }
+
+  claim never panics
+
+  input = Switch { side: :input, station: channel }
+  output = Switch { side: :output, station: channel }
+  sources_in_the_way(payload, input).map(source => Obstacle { switch: input, source })
+    + sources_in_the_way(payload, output).map(source => Obstacle { switch: output, source })
+}
+
+// The lowest comes first.
+fn sources_in_the_way(payload: Payload, switch: Switch) -> List<Size> {
   claim every source: Size { result.has(source) == is_in_the_way(payload, source, switch) }
   claim never panics
 

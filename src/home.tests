@@ -76,13 +76,19 @@ fn shuffled(steps: [Step]) -> Payload {
   payload_of("cc.", moved_up(1) + borrow + steps)
 }
 
+fn obstacles_met(payload: Payload, channel: Size) -> List<Obstacle> {
+  _ = plan_home(payload, channel) catch Blocked(blocked) { return blocked.obstacles }
+  []
+}
+
 test "someone else's power in either switch stops a channel from going home" {
   stopped: List<Step> = each([], [:standby(1)])
-  expect plan_home(shuffled(stopped), 1) fails :switch_powered
+  expect obstacles_met(shuffled(stopped), 1) == [Obstacle { switch: input(1), source: 0 }]
 
   // The channel no longer reaches the spare, which still feeds its antenna.
   half_way: List<Step> = [:mute(1), :turn(input(1), :straight), :unmute(1)]
-  expect plan_home(payload_of("cc.", moved_up(1) + half_way), 1) fails :switch_powered
+  expect obstacles_met(payload_of("cc.", moved_up(1) + half_way), 1)
+    == [Obstacle { switch: output(1), source: 2 }]
 }
 
 test "its own amplifier is stopped after the one that it reaches, and started again" {

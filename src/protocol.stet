@@ -2,11 +2,13 @@
 part proofs/protocol
 
 import ./controller { Armed, CommandRefusal, Controller, Run, Ticket, ticket_after }
+import ./home { Blocked, obstacles_to }
 import ./layout { Layout }
-import ./notation { hyphenated, seconds }
-import ./payload { Payload, Refusal }
-import ./preview { is_exact_preview, names, preview_lines }
+import ./notation { seconds }
+import ./payload { Refusal }
+import ./preview { is_exact_preview, preview_lines }
 import ./recovery { RecoveryRefusal }
+import ./refusal { blocked_lines, power_lines, reason_lines }
 import ./request { Message, Request, leading_number, parse_message }
 import ./telemetry
 
@@ -75,7 +77,8 @@ pub fn answer(
   claim if message is some(Message { tag, request: some(:arm(:home(channel))) })
       and result is some(reply)
       and reply.starts_with("error " + tag + " switch-powered") {
-    reply == "error " + tag + " switch-powered\n" + power_text(controller.payload, channel)
+    reply.parts('\n').first() == "error " + tag + " switch-powered"
+      and has_body(reply, power_lines(obstacles_to(controller.payload, channel)))
   }
 
   claim controller.honors_tickets_of(was)
@@ -101,24 +104,18 @@ pub fn answer(
   claim never panics except [ticket_after, telemetry.channel_and_customer]
 
   Message { tag, request: parsed } = try parse_message(datagram)
-  request = parsed else return "error {tag} bad-request\n"
+  request = parsed else return reply_text("error", tag, ["bad-request"])
   controller.advance(now)
   lines = carry_out(layout, edit controller, request, now) catch e {
-    reason = match e {
-      Refusal(refusal) => refusal.name
-      RecoveryRefusal(refusal) => refusal.name
-      CommandRefusal(refusal) => refusal.name
-    }
-
-    refusal = "error {tag} {hyphenated(reason)}\n"
-    if e is Refusal(:switch_powered) and request is :arm(:home(channel)) {
-      return refusal + power_text(controller.payload, channel)
-    }
-
-    return refusal
+    return reply_text("error", tag, match e {
+      Refusal(refusal) => reason_lines(refusal.name)
+      RecoveryRefusal(refusal) => reason_lines(refusal.name)
+      CommandRefusal(refusal) => reason_lines(refusal.name)
+      Blocked(blocked) => blocked_lines(blocked.obstacles)
+    })
   }
 
-  reply = ok_reply(tag, lines)
+  reply = reply_text("ok", tag, lines)
   proof if request is :arm(order) and controller.armed_for(order) is some(armed) {
     reply_shows_preview(reply, tag, lines, armed)
   }
@@ -126,21 +123,16 @@ pub fn answer(
   reply
 }
 
-fn power_text(payload: Payload, channel: Size) -> Text {
-  telemetry.power_lines(payload, channel).map(line => "{line}\n").join("")
-}
-
-fn ok_reply(tag: Str, lines: [Text]) -> Text {
-  claim if not tag.has('\n') and lines.size > 0 and are_lines(lines) {
-    result.parts('\n')
-      == ["ok " + tag.bytes + " " + lines[0].bytes] + lines[1..].map(line => line.bytes) + [[]]
+// The verdict is "ok" or "error". It and the tag go before the first line.
+fn reply_text(verdict: Str, tag: Str, lines: [Text]) -> Text {
+  spec prefix = verdict.bytes + " " + tag.bytes + " "
+  spec can_split = not prefix.has('\n') and lines.size > 0 and are_lines(lines)
+  claim if can_split {
+    result.parts('\n') == [prefix + lines[0].bytes] + lines[1..].map(line => line.bytes) + [[]]
   }
 
-  proof if not tag.has('\n') and lines.size > 0 and are_lines(lines) {
-    framed_lines_split("ok " + tag.bytes + " ", lines)
-  }
-
-  "ok {tag} {lines.join("\n")}\n"
+  proof if can_split { framed_lines_split(prefix, lines) }
+  "{verdict} {tag} {lines.join("\n")}\n"
 }
 
 fn carry_out(
@@ -159,6 +151,11 @@ fn carry_out(
           and is_armed_reply(result, armed)
           and result[1..] == preview_lines(layout, armed.order, armed.plan, controller.warmup)
       }
+  }
+
+  claim if request is :arm(:home(channel)) {
+    not fails Refusal.switch_powered
+      and if fails Blocked { obstacles } { obstacles == obstacles_to(controller.payload, channel) }
   }
 
   match request {

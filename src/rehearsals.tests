@@ -1,7 +1,7 @@
 // Rehearses random failures, and compares each plan and its preview with the plain model.
 import random
 import ./channel { channels_of }
-import ./home { plan_home }
+import ./home { Blocked, plan_home }
 import ./layout { Layout, default_layout }
 import ./mishaps { draw_classes, fail_amplifiers, fail_some, meddle, random_payload, warm_some }
 import ./model {
@@ -9,7 +9,7 @@ import ./model {
   model_lost, model_path, model_ready, model_serves, stations_where, working_paths,
 }
 import ./order { Order }
-import ./payload { Payload }
+import ./payload { Payload, Refusal }
 import ./plan { Plan }
 import ./preview { preview_lines }
 import ./recovery { Goal, plan_recovery }
@@ -338,7 +338,12 @@ test "with some spares warm and some cold, the ready channels come back first" {
 // Sends a channel home if it can, and returns what came of that.
 fn send_home(edit payload: Payload, channel: Size) -> Text {
   expected = model_home(payload, channel)
-  plan = plan_home(payload, channel) catch refusal {
+  plan = plan_home(payload, channel) catch e {
+    refusal: Refusal = match e {
+      Refusal(reason) => reason
+      Blocked(_) => :switch_powered
+    }
+
     expect expected == :refused(refusal)
     return refusal.name
   }

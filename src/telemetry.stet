@@ -1,6 +1,5 @@
 // The lines of the replies that report on the payload.
 import ./channel { SignalPath, channels_of, condition_of, loss_budget, path_of }
-import ./home { is_in_the_way, sources_in_the_way }
 import ./layout { Layout }
 import ./notation { amplifier_name, channel_name, hyphenated, switch_name }
 import ./payload { Payload, Side, Switch }
@@ -66,36 +65,6 @@ fn switch_state(payload: Payload, switch: Switch) -> Text {
   if payload.is_powered(switch) { text.add(" powered") }
   if payload.jammed.has(switch) { text.add(" jammed") }
   text
-}
-
-// A line such as "power I3 C2" for each source of power that keeps a channel from going home.
-pub fn power_lines(payload: Payload, channel: Size) -> List<Text> {
-  claim every line in result {
-    any source: Size, side: Side {
-      switch = Switch { side, station: channel }
-      is_in_the_way(payload, source, switch) and line == power_line(switch, source)
-    }
-  }
-
-  claim every source: Size, side: Side {
-    switch = Switch { side, station: channel }
-    if is_in_the_way(payload, source, switch) { result.has(power_line(switch, source)) }
-  }
-
-  input = Switch { side: :input, station: channel }
-  output = Switch { side: :output, station: channel }
-  sources_in_the_way(payload, input).map(source => power_line(input, source))
-    + sources_in_the_way(payload, output).map(source => power_line(output, source))
-}
-
-fn power_line(switch: Switch, source: Size) -> Text {
-  claim result == match switch.side {
-    :input => "power I{switch.station + 1} C{source + 1}"
-    :output => "power O{switch.station + 1} A{source + 1}"
-  }
-
-  name = if switch.side is :input { channel_name(source) } else { amplifier_name(source) }
-  "power {switch_name(switch)} {name}"
 }
 
 pub fn trace_lines(layout: Layout, payload: Payload, channel: Size) -> List<Text> {
