@@ -20,7 +20,7 @@ pub fn class_lines(layout: Layout, payload: Payload) -> List<Text> {
 }
 
 // Such as "C3 Cobalt protected".
-pub fn class_line(layout: Layout, payload: Payload, channel: Size) -> Text {
+fn class_line(layout: Layout, payload: Payload, channel: Size) -> Text {
   proved require payload.has_channel(channel)
   claim layout.customers.get(channel) is some(some(customer))
     and result == "C{channel + 1} {customer} {payload.classes[channel].name}"
