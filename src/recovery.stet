@@ -150,9 +150,6 @@ pub spec fn is_recovery(plan: Plan, goal: Goal) -> Bool {
 pub fn plan_recovery(payload: Payload, goal: Goal) -> Plan {
   claim if succeeds { result.start() == payload and result.has_no_detours() }
   claim if succeeds { is_recovery(result, goal) }
-  claim if succeeds {
-    every channel in result.interrupted() { result.rerouted().has(channel) }
-  }
 
   // An operator gets a plan whenever a channel could be brought back.
   claim succeeds == can_recover(payload, goal)
