@@ -15,22 +15,22 @@ pub spec fn count_by_class(payload: Payload, channels: [Size], test: fn(Size) ->
 
 pub spec fn Counts.total(self) -> Int { @protected + @standard + @preemptible }
 
-// Which channels are left out of service, and which working ones are moved.
+// Which channels are left out of service, and which working ones are disturbed.
 //
 // This serves `preempt` too, which asks only for protected channels. The preemptible ones that it
-// loses are those that it gives up. They also count as moved, which changes no ranking, since moves
-// only break ties between plans that give up equally many.
-pub spec data Harm { lost: Counts, moved: Counts }
+// leaves out are those that it gives up. They also count as disturbed, which changes no ranking,
+// since that only breaks ties between plans that give up equally many.
+pub spec data Harm { left_out: Counts, disturbed: Counts }
 
 // Each number only breaks ties in those before it.
 pub spec fn Harm.rank(self) -> (Int, Int, Int, Int, Int, Int) {
   (
-    @lost.protected,
-    @lost.standard,
-    @lost.preemptible,
-    @moved.total(),
-    @moved.protected,
-    @moved.standard,
+    @left_out.protected,
+    @left_out.standard,
+    @left_out.preemptible,
+    @disturbed.total(),
+    @disturbed.protected,
+    @disturbed.standard,
   )
 }
 
@@ -38,7 +38,7 @@ pub spec fn Harm.is_at_most(self, other: Harm) -> Bool { @rank() <= other.rank()
 
 // It's no worse for any class, in either way.
 pub spec fn Harm.is_within(self, other: Harm) -> Bool {
-  @lost.is_within(other.lost) and @moved.is_within(other.moved)
+  @left_out.is_within(other.left_out) and @disturbed.is_within(other.disturbed)
 }
 
 spec fn Counts.is_within(self, other: Counts) -> Bool {
@@ -49,8 +49,8 @@ spec fn Counts.is_within(self, other: Counts) -> Bool {
 
 pub spec fn harm_of(was: Payload, now: Payload, channels: [Size]) -> Harm {
   Harm {
-    lost: count_by_class(was, channels, channel => not is_served(now, channel)),
-    moved: count_by_class(
+    left_out: count_by_class(was, channels, channel => not is_served(now, channel)),
+    disturbed: count_by_class(
       was,
       channels,
       channel => is_served(was, channel)

@@ -113,7 +113,8 @@ pub fn plan_home(payload: Payload, channel: Size) -> Plan fails Refusal | Blocke
     plan.add(:standby(reached))
   }
 
-  // If this serves another channel, that one's signal keeps the input switch from turning.
+  // Stopping its own amplifier can't cut another customer. If that amplifier serves one, their
+  // signal is in the input switch, which then can't turn, and the whole plan is refused.
   if payload.output[channel] is not :straight and plan.end().amplifiers[channel] is :transmitting {
     plan.add(:standby(channel))
   }

@@ -28,11 +28,13 @@ fn Tally.add(edit self, class: Class) {
   }
 }
 
-// Costs are compared field by field, so each field only breaks ties in those above it.
+// Costs are compared field by field, so each field only breaks ties in those above it. That's why
+// `total_disturbed` is kept beside the tally that it sums: the fewest channels are disturbed first,
+// and only then do their classes count.
 data Cost {
   left_out: Tally = Tally {},
-  disturbed: Int = 0,
-  disturbed_by_class: Tally = Tally {},
+  total_disturbed: Int = 0,
+  disturbed: Tally = Tally {},
   cold_amplifiers: Int = 0,
   turns: Int = 0,
   loss: Decibels = 0,
@@ -41,8 +43,8 @@ data Cost {
 Cost is Ordered
 
 fn Cost.disturb(edit self, class: Class) {
-  @disturbed += 1
-  @disturbed_by_class.add(class)
+  @total_disturbed += 1
+  @disturbed.add(class)
 }
 
 // The position of each switch that a chosen route has fixed, by the switch's `slot`.
@@ -99,8 +101,8 @@ pub spec fn has_route(routes: [Route], channel: Size) -> Bool {
 // The most harm that setting these routes can leave.
 pub spec fn harm_left_by(routes: [Route], payload: Payload, channels: [Size]) -> Harm {
   Harm {
-    lost: count_by_class(payload, channels, channel => not has_route(routes, channel)),
-    moved: count_by_class(
+    left_out: count_by_class(payload, channels, channel => not has_route(routes, channel)),
+    disturbed: count_by_class(
       payload,
       channels,
       channel => is_served(payload, channel) and not stays(routes, payload, channel),

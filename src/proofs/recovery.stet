@@ -87,10 +87,10 @@ proof fn harm_of_preempting(was: Payload, now: Payload, goal: Goal, channels: [S
   require goal.may_preempt, keeps_service(was, now, true)
   require every channel in channels { is_served(was, channel) or is_lost(was, goal, channel) }
 
-  spec lost = harm_of(was, now, channels).lost
-  claim lost.protected + brought_back(was, now, goal, channels)
+  spec left_out = harm_of(was, now, channels).left_out
+  claim left_out.protected + brought_back(was, now, goal, channels)
     == channels.count(channel => is_lost(was, goal, channel))
-  claim lost.standard == 0 and lost.preemptible == given_up(was, now, channels)
+  claim left_out.standard == 0 and left_out.preemptible == given_up(was, now, channels)
 }
 
 proof fn nobody_is_given_up_needlessly(was: Payload, now: Payload, goal: Goal) {

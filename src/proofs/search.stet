@@ -87,7 +87,7 @@ spec fn Tally.adds(self, earlier: Tally, class: Class, count: Int) -> Bool {
 }
 
 spec fn Cost.harm(self) -> Harm {
-  Harm { lost: @left_out.counts(), moved: @disturbed_by_class.counts() }
+  Harm { left_out: @left_out.counts(), disturbed: @disturbed.counts() }
 }
 
 // The part of a cost that's compared with a rival's harm.
@@ -96,18 +96,18 @@ spec fn Cost.rank(self) -> (Int, Int, Int, Int, Int, Int) {
     @left_out.protected,
     @left_out.standard,
     @left_out.preemptible,
-    @disturbed,
-    @disturbed_by_class.protected,
-    @disturbed_by_class.standard,
+    @total_disturbed,
+    @disturbed.protected,
+    @disturbed.standard,
   )
 }
 
 // It's the cost of so many channels, and so is far from overflowing.
 spec fn Cost.fits(self, channels: Int) -> Bool {
   @left_out.fits(channels)
-    and @disturbed_by_class.fits(channels)
-    and 0 <= @disturbed <= channels
-    and @disturbed == @disturbed_by_class.counts().total()
+    and @disturbed.fits(channels)
+    and 0 <= @total_disturbed <= channels
+    and @total_disturbed == @disturbed.counts().total()
     and 0 <= @cold_amplifiers <= channels
     and 0 <= @turns <= 2 * (max_stations + 1) * channels
     and 0 <= @loss.units <= 200 * channels
@@ -116,12 +116,8 @@ spec fn Cost.fits(self, channels: Int) -> Bool {
 // It's an earlier cost plus that of one route.
 spec fn Cost.adds(self, earlier: Cost, class: Class, is_disturbed: Bool) -> Bool {
   @left_out == earlier.left_out
-    and @disturbed == earlier.disturbed + (if is_disturbed { 1 } else { 0 })
-    and @disturbed_by_class.adds(
-      earlier.disturbed_by_class,
-      class,
-      if is_disturbed { 1 } else { 0 },
-    )
+    and @total_disturbed == earlier.total_disturbed + (if is_disturbed { 1 } else { 0 })
+    and @disturbed.adds(earlier.disturbed, class, if is_disturbed { 1 } else { 0 })
     and 0 <= @cold_amplifiers - earlier.cold_amplifiers <= 1
     and 0 <= @turns - earlier.turns <= 2 * (max_stations + 1)
     and 0 <= @loss.units - earlier.loss.units <= 200
@@ -130,8 +126,8 @@ spec fn Cost.adds(self, earlier: Cost, class: Class, is_disturbed: Bool) -> Bool
 spec fn Cost.is_one_more_left_out(self, earlier: Cost, class: Class, is_given_up: Bool) -> Bool {
   disturbed = if is_given_up { 1 } else { 0 }
   @left_out.adds(earlier.left_out, class, 1)
-    and @disturbed == earlier.disturbed + disturbed
-    and @disturbed_by_class.adds(earlier.disturbed_by_class, class, disturbed)
+    and @total_disturbed == earlier.total_disturbed + disturbed
+    and @disturbed.adds(earlier.disturbed, class, disturbed)
     and @cold_amplifiers == earlier.cold_amplifiers
     and @turns == earlier.turns
     and @loss == earlier.loss
