@@ -35,7 +35,6 @@ The payload:
 - A channel's path is where the switches lead, so a failure, a mute or a jam doesn't change it.
 - A path's loss and margin count the switches and links that it passes, wherever it ends. So a
   channel that reaches no amplifier can still show a margin.
-- A channel that's over the loss budget counts as lost, and not as working.
 - A repaired amplifier is off, and so is one whose warmup was canceled.
 
 A recovery:

@@ -1,27 +1,40 @@
 # Satellite spare amplifier ring
 
-A simulated satellite payload, commanded over UDP. Operators fail amplifiers and jam switches, and
-the simulator proposes a recovery that shuffles channels toward the spares, disturbing as few
-working ones as it can. When the spares run out, customers' classes decide who is served. A preview
-shows whom each plan affects before it's executed.
+This server lets a satellite's ground operators rehearse failures. The simulated satellite carries
+each customer's channel through an amplifier, and has a few spare amplifiers, which are reached
+through rings of switches. When an operator fails an amplifier, the server proposes a recovery that
+shuffles channels toward the spares, and disturbs as few working ones as it can. The operator sees
+which customers would be interrupted before anything changes.
 
 ## Try it
+
+Build the server and start it. It listens for UDP on 127.0.0.1, and starts afresh each time.
 
     stet build
     tmp/main --port 7400 --warmup 2s
 
-It listens on 127.0.0.1, and starts afresh each time. In another terminal, in bash:
+The ring has 15 numbered stations, each with an amplifier. C3 is the channel at station 3, whose
+customer is Cobalt, and A3 is that station's amplifier. A6, A11 and A15 are spares, which have to
+warm up before they can be used.
+
+Every change takes two requests. First you *arm* an order, such as `fail A3`. That changes nothing,
+and the reply has a preview of the plan and a number for it, called its *ticket*. Then you *execute*
+that ticket, which runs the plan.
+
+In another terminal, in bash, define two helpers. `ask` sends a request and prints the reply, and
+`ticket` arms an order and prints just its ticket.
 
     exec 3<>/dev/udp/127.0.0.1/7400
     ask() { printf '1 %s' "$*" >&3; timeout 2 dd bs=64k count=1 status=none <&3; }
     ticket() { ask arm "$@" | awk 'NR == 1 { print $4 }'; }
 
+Fail Cobalt's amplifier, and ask for a recovery:
+
     ask execute "$(ticket fail A3)"
     ask arm recover
-    ask execute "$(ticket recover)"
-    sleep 6; ask status
 
-Every spare is too far from C3, so the preview proposes to move one neighbor:
+The first reply says that the failure is `done`, and the second is this preview. Your ticket won't
+be 803728, since the numbers start at random.
 
     ok 1 armed 803728
     service 11 -> 12 of 12
@@ -35,10 +48,21 @@ Every spare is too far from C3, so the preview proposes to move one neighbor:
     …
     step 5.7s unmute C3
 
-`--warmup` is 180s by default. `--ring Ann,Bob,spare,Cy` gives each of 2 to 64 stations a customer
-or a spare. By default there are 12 channels, and spares at stations 6, 11 and 15. Each channel
-starts as `standard`, unless `--protected C3,C8` or `--preemptible C1,C12` names it. An entry that
-isn't one of the ring's channels, or a channel that's named twice, is a bad option.
+Every spare is too far from Cobalt. So the plan moves Ember to the spare A6, which takes Ember off
+the air for 1.3 s, and gives Ember's amplifier to Cobalt. Execute it, and six seconds later all 12
+channels are `in-service` again:
+
+    ask execute "$(ticket recover)"
+    sleep 6; ask status
+
+## Options
+
+`--warmup` is the time that a cold amplifier takes to warm up, which is 180s by default.
+`--ring Ann,Bob,spare,Cy` gives each of 2 to 64 stations a customer or a spare.
+
+When the spares run out, the channels' *classes* decide who is served. Each channel starts as
+`standard`, unless `--protected C3,C8` or `--preemptible C1,C12` names it. An entry that isn't one
+of the ring's channels, or a channel that's named twice, is a bad option.
 
 ## The payload
 
@@ -48,9 +72,9 @@ isn't one of the ring's channels, or a channel that's named twice, is a bad opti
     unused -- I4 --- A4 --- O4 --- dummy load      (a spare's station)
                :            :
 
-Each station has an input switch, an amplifier and an output switch. A switch has four ports: the
-outer one, the amplifier's, and links to the stations above (the next number) and below. The last
-station links to the first.
+Each station has an input switch (I3), an amplifier (A3) and an output switch (O3). A switch has
+four ports: the outer one, the amplifier's, and links to the stations above (the next number) and
+below. The last station links to the first.
 
 | Position | Joins the outer port to | And joins |
 |-|-|-|
@@ -61,7 +85,8 @@ station links to the first.
 An input switch loses 0.20 dB and an input link 0.30. On the output side those are 0.05 and 0.15.
 A channel is `in-service` if it goes through a transmitting amplifier to its own antenna and loses
 at most 2.00 dB. Otherwise it's `muted`, `no-amplifier`, `amplifier-failed`, `amplifier-idle`,
-`misrouted` or `over-budget`, whichever applies first.
+`misrouted` or `over-budget`, whichever applies first. A *working* channel is one that's in service,
+and a *lost* one is out of service without being muted.
 
 ## The protocol
 
@@ -92,14 +117,17 @@ again.
 | `transmit A6`, `standby A6`, `off A6` | Changes a warm amplifier's state, in 0.1 s |
 | `turn I3 up` | Turns a switch, in 0.5 s |
 
-A preview has the count of channels in service before and after, a `reroute` line for each channel
-whose path changes, an `interrupt` line for each that loses service, and the time at which each step
-takes effect. A recovery's preview also has a line such as `dark C7 Fjord standard`, just before the
-steps, for each unmuted channel that's out of service when the plan ends, asked for or not.
+A preview has these lines, in this order. The lines of each kind that names a channel go in channel
+order.
 
-The preview of `home`, `recover` or `preempt` has a line such as `strand C3 Cobalt` for each muted
-channel that the plan reroutes, and that would be out of service if it alone were unmuted when the
-plan ends. These go in channel order, after any `interrupt` lines and before any `dark` lines.
+| Line | Says |
+|-|-|
+| `service 11 -> 12 of 12` | How many channels are in service before and after the plan |
+| `reroute C5 Ember … -> …` | This channel's path changes |
+| `interrupt C5 Ember 1.3s` | This working channel is out for so long in all, or `indefinitely` if the plan leaves it out |
+| `strand C3 Cobalt` | This muted channel is rerouted, and would be out of service if it alone were unmuted when the plan ends. Only `recover`, `preempt` and `home` have these |
+| `dark C7 Fjord standard` | This channel is lost when the plan ends, whether or not it was asked for. Only `recover` and `preempt` have these |
+| `step 2.0s warm A6` | This step takes effect so long after the `execute` |
 
 The reasons for an error are `bad-request`, `no-such-unit`, `already-so`, `switch-powered`,
 `switch-jammed`, `no-load`, `amplifier-cold`, `amplifier-failed`, `not-protected`,
@@ -155,108 +183,45 @@ those amplifiers on `standby`.
 
 ## How sure it is
 
-**Proved,** for every ring, every state of the payload and every order:
+**SPEC.md's three rules are proved,** for every ring, every state of the payload and every order:
+1. A switch never turns while power is passing through it.
+2. An amplifier can't transmit unless its output reaches an antenna or a dummy load.
+3. The preview names exactly the channels whose paths the plan will change.
 
-*The hardware*
-- A switch never turns while an unmuted channel or a transmitting amplifier sends power through it,
-  or while it's jammed. Only `unjam` frees it.
-- An amplifier never transmits unless its output reaches an antenna or a dummy load.
-- An amplifier transmits only once it's warm. Only `warm` makes it so, and never sooner than a whole
-  warmup after the `execute`.
-- A step changes just the unit that it names. Unless a plan is running, a manual order is armed
-  exactly when it's safe and would change something.
-- A channel counts as in service exactly when "The payload" above says so, with the losses given
-  there. Any other condition that it's given is the first that applies.
+The other rules that NOTES.md says must always hold are proved too, and so are these:
+- A channel's condition is the one that "The payload" gives it. A step changes just the unit that it
+  names, and takes the time given above. A preview's outages and step times are the plan's.
+- Unless a plan is running, an order is armed exactly when it can be done: a manual one when it's
+  safe and would change something, and `home` when none of its refusals applies. A recovery is armed
+  when some *choice* brings back a channel that was asked for. That's any setting of the switches
+  that turns no jammed one, and keeps every working channel that the order may not give up.
+- No choice beats a recovery on points 1 to 3 of "How a recovery chooses", or on their version for
+  `preempt`. It interrupts only channels that it reroutes, and leaves the mutes and the classes as
+  they were.
+- `home` costs no other customer any service, turns no other station's switch, lets no amplifier go
+  cold, and leaves the mutes as they were.
+- A ticket stands for one plan, which stays armed until it's canceled or some plan starts. A running
+  plan stops only for a `cancel` of its own ticket, before any of its steps has taken effect.
+- Every request gets a reply that repeats its number. Working it out can't panic, except in two
+  checks that run every time: that a channel has a customer, and that the tickets haven't run out.
 
-*A reply*
-- A datagram that the socket passes on gets a reply exactly when it's text and its first word is a
-  number. The reply repeats that number.
+**These are only tested,** mostly on random rings and against a plain model:
+- The proofs start from a parsed request and end at the text of the reply. So the socket, the clock,
+  the options, the payload's first state and the reading of a request's words are only tested. So is
+  the wiring of the switches and links, which the proofs take as given.
+- A recovery's last ties go by point 4. Its whole ranking is compared with every combination of the
+  channels' paths, on rings of up to 16 stations.
+- Ready channels come back by class and number, and stay back. A recovery cuts each working channel
+  at most once. `home` takes just the steps listed, in that order.
+- The rest of the replies' text is as described. That means the telemetry, a ticket's progress, an
+  error's reason, the order of the lines, the rounding of times, a preview's `service` line, and the
+  details of its `reroute` and `step` lines.
+- A ticket from before a restart is refused. That's by chance, since each plan that has been armed
+  since has about one chance in 800,000 of having its number.
 
-*A preview*
-- The reply to `arm` has a `reroute` line for just the channels whose paths change at any point of
-  the plan. It has an `interrupt` line for just those that are in service at its start, and out at
-  some point, with each one's customer.
-- A recovery's has a `dark` line for just the unmuted channels that are out of service when the plan
-  ends, with each one's customer and class. No other preview has one.
-- A recovery's or a move home's has a `strand` line for just the muted channels that it reroutes and
-  leaves unable to serve, with each one's customer. No other preview has one.
-- An outage is the total time of the steps during which the channel is out, or `indefinitely` if the
-  plan leaves it out.
-- Each step takes the time given above, and takes effect when it's due. `warm` steps that are listed
-  together share one warmup.
+Nothing promises that an outage is as short as it could be, or that every channel can get home:
+channels can block each other until an operator mutes one. The proofs also say nothing of memory or
+time, and assume that writing a preview ends. At 64 stations, the widest search that we tried took
+about 0.1 s, during which other requests wait.
 
-*A ticket*
-- A ticket stands for the plan that was previewed and no other, until the server restarts. Executing
-  it starts that plan, at most once, and nothing else starts one.
-- A plan stays armed until it's canceled or some plan starts. Once it runs, only a `cancel` of its
-  own ticket stops it.
-- An armed plan is never out of date. Only a running plan changes the payload, which passes only
-  through the states that were previewed.
-- A plan can be canceled until one of its steps has taken effect, and not after.
-
-*A recovery, by `recover` or `preempt`*
-
-Here a *choice* is any setting of the switches that turns no jammed one, uses no failed amplifier,
-and keeps every working channel that the order may not give up.
-- Unless a plan is running, a recovery is armed exactly when some choice brings back a channel that
-  was asked for. None of its steps is refused.
-- No choice does better by points 1 to 3 of "How a recovery chooses", or by their version for
-  `preempt`.
-- It gives up a working channel only under `preempt`, and only a preemptible one. Any choice that
-  gives up fewer would bring back fewer of those that were asked for.
-- Nobody is passed over for a lower class. If a channel that was asked for stays dark, any choice
-  that brings it back would leave another dark in its place, of the same class or a higher one.
-- It interrupts no channel that it doesn't reroute, and none until its warmups are over. It ends
-  with the same channels muted, and the same classes, as when it began.
-- Every ready channel is in service before a warmup starts.
-
-*A move home*
-- Unless a plan is running, one is armed exactly when none of the refusals in "Sending a channel
-  home" applies. None of its steps is refused.
-- It gets `switch-powered` only if a switch that has to turn carries power that it wouldn't stop
-  itself, and its `power` lines are for just those sources. It isn't armed while any of them is on,
-  and once they've all stopped it doesn't get `switch-powered`.
-- When it ends, the channel is in service on its own amplifier, at 0.25 dB.
-- It mutes only that channel, and only once its own amplifier is warm. The same channels are muted
-  at its end as at its start.
-- No other customer loses service at any point, no other station's switch turns, and no warm
-  amplifier goes cold.
-
-**Where the proofs stop:**
-- They start from a request as `parse_message` reads it, and end at the text of the reply. Reading
-  the words after its number, the socket and its limit of 256 bytes, the clock, the options and the
-  payload's first state are only tested.
-- The wiring is taken as given: the table of a switch's positions, and the links between stations.
-  Tests compare it with a model that's written separately.
-- They cover which channel a `reroute`, `interrupt`, `strand` or `dark` line names, and which
-  duration a line prints. Writing a duration in tenths of a second is only tested.
-- They say that a previewed outage is right, and not that it's as short as it could be.
-- They cover one `home` at a time, and don't say that every channel can get home. Channels can block
-  each other, so that each gets `switch-powered` until an operator mutes one.
-- They say nothing about running out of memory or time, and assume that writing a preview ends.
-
-**Checked at run time:** that each channel has a customer's name, and that the count of tickets
-doesn't overflow. Working out a reply is proved to panic in no other way.
-
-**Only tested:**
-- The last ties between recoveries go by cold amplifiers, then turns, then loss. The whole ranking
-  is compared with every setting of the switches on up to 5 stations, and with every combination of
-  paths on up to 16, with jammed and unalike switches. On the default ring that includes every set
-  of up to three failures. With mixed classes, and for `preempt`, it's every setting on up to 4
-  stations, and every combination of paths on up to 10 and on the default ring.
-- Ready channels come back before any other, by class and then by number, and stay back. A plain
-  model works out which they are, for each random recovery.
-- A recovery cuts each working channel at most once.
-- That `home` takes just the steps listed, in that order. They're compared with a plain model on
-  random rings of up to 16 stations, and so is its reason for a refusal.
-- The order of the `power` lines, joining them into the reply, and that other refusals are one line.
-  A test on random rings stops what they name, and compares them with a plain model.
-- The rest of the replies' text: the telemetry and `classes`, a preview's `service` line, the rest
-  of its `reroute` and `step` lines, the order of its `strand` and `dark` lines, a ticket's
-  progress, and which reason an error gives. Three tests execute previews on random rings, and check
-  each outage and the plan's progress by polling `status`.
-- A ticket from before a restart is refused. That's by chance: each plan that has been armed since
-  has about one chance in 800,000 of having its number.
-
-At 64 stations, the widest search that we tried, with any classes, took about 0.1 s, during which
-other requests wait.
+`stet prove` checks the proofs, and `stet test --scripts` runs the tests.
