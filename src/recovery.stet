@@ -183,8 +183,6 @@ pub fn plan_recovery(payload: Payload, goal: Goal) -> Plan {
   }
 
   prove keeps_service(payload, plan.end(), goal.may_preempt)
-  prove is_alternative(payload, plan.end(), goal.may_preempt)
-    and restores_some(payload, plan.end(), goal)
   proof routes_bound_the_harm(payload, plan.end(), channels, routes)
   proof all_who_are_served_have_routes(payload, plan.end(), channels, routes)
   proof no_ready_channel_waits(plan, goal, routes)

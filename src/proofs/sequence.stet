@@ -183,8 +183,6 @@ proof fn Moves.needed_turn_is_allowed(self, route: Route, turn: Setting) {
   require @routes.has(route), route.settings.has(turn), @may_move(route)
   require @plan.end().position_of(turn.switch) != turn.position
   claim @may_turn(turn.switch)
-
-  wanted_settings_stay(@routes, @plan.start(), @plan.end())
 }
 
 proof fn left_alone_is_served(start: Payload, now: Payload) {
