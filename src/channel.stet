@@ -188,6 +188,7 @@ pub fn channels_of(payload: Payload) -> List<Size> {
   claim result.size <= payload.size()
 
   var channels = List<Size>()
+  channels.reserve(payload.size())
   for station in 0..payload.size() {
     if payload.has_channel(station) { channels.push(station) }
   }

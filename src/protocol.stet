@@ -131,8 +131,16 @@ fn reply_text(verdict: Str, tag: Str, lines: [Text]) -> Text {
     result.parts('\n') == [prefix + lines[0].bytes] + lines[1..].map(line => line.bytes) + [[]]
   }
 
+  var text = "{verdict} {tag} "
+  for at, line in lines {
+    invariant text.bytes == if at == 0 { prefix } else { prefix + lines[..at].join("\n") + "\n" }
+
+    text.add(line)
+    text.push('\n')
+  }
+
   proof if can_split { framed_lines_split(prefix, lines) }
-  "{verdict} {tag} {lines.join("\n")}\n"
+  text
 }
 
 fn carry_out(
